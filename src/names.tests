@@ -1,0 +1,31 @@
+expect [0, 25, 26, 31, 701, 702].map(row => row_name(Size(row))).join(" ") == "A Z AA AF ZZ AAA"
+expect well_name(Well { row: 7, column: 11 }) == "H12"
+expect read_well("h012") == Well { row: 7, column: 11 }
+
+test "a well's name reads back" (row: u32, column: u32) {
+  well = Well { row, column }
+  expect read_well(well_name(well)) == well
+}
+
+test "a block may be given by any two opposite corners" {
+  expect read_blocks(each("B2:D5", "D5:B2", "B5:D2", "D2:B5"))
+    == [Block { top_left: Well { row: 1, column: 1 }, bottom_right: Well { row: 3, column: 4 } }]
+}
+
+test "a list may have spaces around its commas" {
+  expect read_blocks("A1 , C2").map(block => well_name(block.bottom_right)).join(" ") == "A1 C2"
+}
+
+test "a part that names no well is reported" {
+  bad = each("", "A", "1", "A0", "1A", "A1B", "A-1", "é1", "A1:", ":A1", "A1:B2:C3", "A1 B2")
+  expect read_blocks("A1,{bad},B2") fails Unreadable { part: bad }
+}
+
+test "a name too large to count is unreadable" {
+  expect read_well("{"Z".repeat(30)}1") is none
+  expect read_well("A{"9".repeat(30)}") is none
+}
+
+test "no text makes the reader panic" (text: Text) {
+  _ = read_blocks(text) catch _ { [] }
+}
