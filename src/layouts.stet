@@ -1,0 +1,119 @@
+// Control layouts. Plates are only simulated for a Layout, and a Layout can't have its controls in
+// one line, so such controls are refused before any simulation.
+import ./names { Block }
+import ./plates { Plate, Well }
+
+pub type Layout { pub readonly plate: Plate, pub readonly controls: List<Well> }
+  claim every control in @controls { @plate.has(control) }
+  claim not all_in_line(@controls)
+
+pub type Refusal = off_plate(Well) | in_one_line
+
+// Twice the signed area of a triangle, which is 0 exactly when its corners are in one line.
+spec fn area(a: Well, b: Well, c: Well) -> Int {
+  (b.row - a.row) * (c.column - a.column) - (b.column - a.column) * (c.row - a.row)
+}
+
+spec fn all_in_line(wells: [Well]) -> Bool {
+  every a in wells {
+    every b in wells {
+      every c in wells { area(a, b, c) == 0 }
+    }
+  }
+}
+
+// Any three wells that satisfy one line's equation enclose no area.
+proof fn no_area_on_a_line(a: Well, b: Well, c: Well, per_row: Int, per_column: Int, offset: Int) {
+  require per_row != 0 or per_column != 0
+  require per_row * a.row + per_column * a.column == offset
+  require per_row * b.row + per_column * b.column == offset
+  require per_row * c.row + per_column * c.column == offset
+
+  claim area(a, b, c) == 0
+
+  prove per_row * area(a, b, c) == 0
+  prove per_column * area(a, b, c) == 0
+}
+
+proof fn a_line_holds_them(wells: [Well], per_row: Int, per_column: Int, offset: Int) {
+  require per_row != 0 or per_column != 0
+  require every well in wells { per_row * well.row + per_column * well.column == offset }
+
+  claim all_in_line(wells)
+
+  prove every a in wells {
+    every b in wells {
+      every c in wells { area(a, b, c) == 0 }
+    }
+  } by {
+    no_area_on_a_line(a, b, c, per_row, per_column, offset)
+  }
+}
+
+fn is_on_line(well: Well, from: Well, to: Well) -> Bool {
+  claim result == (area(from, to, well) == 0)
+
+  i128(to.row - from.row) * (well.column - from.column)
+    == i128(to.column - from.column) * (well.row - from.row)
+}
+
+// Two different wells fix the only line that could hold them all.
+fn are_in_one_line(wells: [Well]) -> Bool {
+  claim result == all_in_line(wells)
+
+  first = wells.first() else return true
+  second = wells.first_where(well => well != first) else return true
+  if not wells.all(well => is_on_line(well, first, second)) { return false }
+
+  spec per_row = first.column - second.column
+  spec per_column = second.row - first.row
+  proof a_line_holds_them(
+    wells,
+    per_row,
+    per_column,
+    per_row * first.row + per_column * first.column,
+  )
+  true
+}
+
+pub fn Layout.new(plate: Plate, controls: [Well]) -> Layout {
+  claim succeeds == (controls.all(control => plate.has(control)) and not all_in_line(controls))
+  claim if succeeds { result.plate == plate and result.controls == controls }
+
+  if controls.first_where(control => not plate.has(control)) is some(stray) {
+    fail Refusal.off_plate(stray)
+  }
+
+  if are_in_one_line(controls) { fail Refusal.in_one_line }
+  Layout { plate, controls: copy controls }
+}
+
+// A well that's in several blocks is one control, and the order of the blocks doesn't matter.
+pub fn from_blocks(plate: Plate, blocks: [Block]) -> Layout {
+  var controls = Set<Well>()
+  for block in blocks {
+    // This is tested before the block is listed, since a mistyped corner could be very far away.
+    if not plate.has(block.bottom_right) { fail Refusal.off_plate(block.bottom_right) }
+    for row in block.top_left.row..=block.bottom_right.row {
+      for column in block.top_left.column..=block.bottom_right.column {
+        controls.add(Well { row, column })
+      }
+    }
+  }
+
+  Layout(plate, controls.keys().sorted_by(well => (well.row, well.column)))
+}
+
+// Whatever straight line is drawn, at any angle, a layout has a control off it. Otherwise the
+// controls could say nothing about a tilt across that line.
+pub proof fn no_line_holds_a_layout(layout: Layout, per_row: Int, per_column: Int, offset: Int) {
+  require per_row != 0 or per_column != 0
+
+  claim not every well in layout.controls {
+    per_row * well.row + per_column * well.column == offset
+  }
+
+  if every well in layout.controls { per_row * well.row + per_column * well.column == offset } {
+    a_line_holds_them(layout.controls, per_row, per_column, offset)
+  }
+}

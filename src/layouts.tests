@@ -1,0 +1,50 @@
+import ./samples { layout_of }
+
+test "controls in a row, a column or a slanting line are refused" {
+  controls = each("C3", "C3,C3,C3", "A1,H12", "A1:A12", "A5:H5", "A1,B2,H8", "H1,F4,D7,B10")
+  expect layout_of("96", controls) fails Refusal.in_one_line
+}
+
+test "a plate with one row or one column has no layout" {
+  expect layout_of("1x12", "A1:A12") fails Refusal.in_one_line
+  expect layout_of("8x1", "A1:H1") fails Refusal.in_one_line
+}
+
+test "one control off the line is enough" {
+  expect layout_of("96", "A1:A12,B7").controls.size == 13
+}
+
+test "a control off the plate is refused" {
+  expect layout_of("96", "A1,A12,I1") fails Refusal.off_plate(Well { row: 8, column: 0 })
+  expect layout_of("96", "A1,H1,A13") fails Refusal.off_plate(Well { row: 0, column: 12 })
+  expect layout_of("96", "A1:ZZZZZZ99999999999") fails Refusal.off_plate(_)
+}
+
+test "a well that's named twice is one control" {
+  controls = layout_of("6", each("A1:B1,A1:A3", "B1,A3:A1,A2")).controls
+  expect controls.map(well => names.well_name(well)).join(" ") == "A1 A2 A3 B1"
+}
+
+// Tries every direction that a line through two wells of a 3x4 plate can have.
+fn model_in_one_line(wells: [Well]) -> Bool {
+  for per_row in -3..=3 {
+    for per_column in -3..=3 {
+      offsets = Set.of(wells.map(well => per_row * well.row + per_column * well.column))
+      if (per_row != 0 or per_column != 0) and offsets.size <= 1 { return true }
+    }
+  }
+
+  false
+}
+
+test "every set of wells on a 3x4 plate is refused exactly when a line holds it" {
+  plate = Plate { rows: 3, columns: 4 }
+  for chosen in 0..1 << 12 {
+    controls = plate.wells().filter(well => ((chosen >> plate.index_of(well)) & 1) == 1)
+    if model_in_one_line(controls) {
+      expect Layout(plate, controls) fails Refusal.in_one_line
+    } else {
+      expect Layout(plate, controls).controls == controls
+    }
+  }
+}
