@@ -1,0 +1,44 @@
+// The least-squares plane through a plate's control readings.
+import math
+import ./layouts { Layout }
+import ./plates { Well }
+
+pub data Plane { at_first_well: F64, per_row: F64, per_column: F64 }
+
+pub fn Plane.at(self, well: Well) -> F64 {
+  @at_first_well + @per_row * F64(well.row) + @per_column * F64(well.column)
+}
+
+// Returns the mean of the values, and how far each is from it.
+fn centered(values: [F64]) -> (F64, List<F64>) {
+  mean = math.exact_sum(values) / F64(values.size)
+  (mean, values.map(value => value - mean))
+}
+
+// The slope of the best line through the origin.
+fn slope(xs: [F64], ys: [F64]) -> F64 { math.dot(xs, ys) / math.dot(xs, xs) }
+
+// Returns what's left of each y once `rate` times its x is taken away.
+fn without(ys: [F64], xs: [F64], rate: F64) -> List<F64> {
+  List.filled_by(ys.size, at => ys[at] - rate * xs[at])
+}
+
+// `readings` has one for each well, in the order of their indexes. Only the controls' are used.
+pub fn fit(layout: Layout, readings: [F64]) -> Plane {
+  require readings.size == layout.plate.well_count()
+
+  controls = layout.controls
+  (mean_row, rows) = centered(controls.map(well => F64(well.row)))
+  (mean_column, columns) = centered(controls.map(well => F64(well.column)))
+  (mean, values) = centered(controls.map(well => readings[layout.plate.index_of(well)]))
+
+  // This fits the rows first, and then the columns to what's left (Gram-Schmidt). The normal
+  // equations would lose twice as many digits when the controls are nearly in one line. Neither
+  // divisor is 0, since a Layout's controls never are quite in one.
+  columns_per_row = slope(rows, columns)
+  values_per_row = slope(rows, values)
+  per_column = slope(without(columns, rows, columns_per_row), without(values, rows, values_per_row))
+  per_row = values_per_row - per_column * columns_per_row
+
+  Plane { at_first_well: mean - per_row * mean_row - per_column * mean_column, per_row, per_column }
+}
