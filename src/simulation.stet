@@ -1,0 +1,54 @@
+// Simulates the readings of one plate, and corrects them with the plane through its controls.
+import random
+import extra/perlin
+import ./layouts { Layout }
+import ./percent { Percent, true_signal }
+import ./planes
+import ./plates { Plate }
+
+// An effect can't take away more than the whole signal.
+pub type Strength = Percent where 0 <= it <= 100
+
+pub data Experiment { layout: Layout, drift: Strength, edge_loss: Strength, seed: u64 }
+
+// Each list has a value for every well, in the order of their indexes.
+pub data Maps { raw: List<Percent>, fitted: List<Percent>, corrected: List<Percent> }
+
+// The distance between the drift's peaks, in plate lengths. At this scale a plate usually sees a
+// slope with some curve to it, and sometimes the top of a hill or the floor of a valley.
+const drift_wavelength = 3.0
+
+// Returns a smooth pattern from -1 to 1 over the wells, which the seed and the plate's number
+// decide.
+fn drift_pattern(plate: Plate, seed: u64, number: Int) -> List<F64> {
+  var rng = random.stream(seed, number)
+  grid_spacing = drift_wavelength * F64(max(plate.rows, plate.columns))
+  noise = perlin.Noise { grid_spacing, seed: rng.next() }
+
+  // The noise is always 0 on its own grid, so without this offset A1 would never drift.
+  left = 100.0 * grid_spacing * rng.float()
+  top = 100.0 * grid_spacing * rng.float()
+  plate.wells().map(well => noise.sample(left + F64(well.column), top + F64(well.row)))
+}
+
+fn Experiment.readings(self, number: Int) -> List<F64> {
+  plate = @layout.plate
+  pattern = drift_pattern(plate, @seed, number)
+  kept_at_edge = 1.0 - percent.to_float(@edge_loss) / 100.0
+  List.filled_by(pattern.size, index => {
+    drifted = percent.to_float(true_signal) + percent.to_float(@drift) * pattern[index]
+    if plate.is_edge(plate.well_at(index)) { drifted * kept_at_edge } else { drifted }
+  })
+}
+
+// Returns the plate with this number, which doesn't depend on how many others are simulated.
+pub fn Experiment.simulate(self, number: Int) -> Maps {
+  raw = @readings(number)
+  plane = planes.fit(@layout, raw)
+  fitted = @layout.plate.wells().map(well => plane.at(well))
+  Maps {
+    raw: raw.map(percent.nearest),
+    fitted: fitted.map(percent.nearest),
+    corrected: List.filled_by(raw.size, at => percent.nearest(raw[at] - fitted[at]) + true_signal),
+  }
+}

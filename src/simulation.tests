@@ -1,0 +1,67 @@
+import ./samples { layout_of }
+
+fn experiment(controls: Str, drift: Strength, edge_loss: Strength, seed: u64 = 1) -> Experiment {
+  Experiment { layout: layout_of("96", controls), drift, edge_loss, seed }
+}
+
+const corners = "A1,A12,H1,H12"
+
+test "a plate with no effects reads 100 everywhere" (seed: u64) {
+  flat = List.filled(96, true_signal)
+  expect experiment(corners, 0, 0, seed).simulate(1)
+    == Maps { raw: flat, fitted: flat, corrected: flat }
+}
+
+test "evaporation takes its share from the rim, and nothing from other wells" (seed: u64) {
+  sealed = experiment(corners, 10, 0, seed).readings(1)
+  open = experiment(corners, 10, 25, seed).readings(1)
+  for index in 0..96 {
+    is_on_rim = index < 12 or index >= 84 or index % 12 == 0 or index % 12 == 11
+    expect open[index] == sealed[index] * if is_on_rim { 0.75 } else { 1.0 }
+  }
+}
+
+test "controls on the rim push the inner wells up by the rim's loss" {
+  maps = experiment(corners, 0, 8).simulate(1)
+  expect maps.fitted.all(value => value == 92)
+  expect maps.corrected[0] == 100 and maps.corrected[13] == 108
+}
+
+test "inner controls leave the rim's loss uncorrected" {
+  maps = experiment("B2,B11,G2,G11", 0, 8).simulate(1)
+  expect maps.corrected == maps.raw
+  expect maps.corrected[0] == 92 and maps.corrected[13] == 100
+}
+
+test "three controls are corrected exactly" (seed: u64, drift: Strength, edge_loss: Strength) {
+  maps = experiment("A1,C7,H2", drift, edge_loss, seed).simulate(1)
+  for index in [0, 30, 85] { expect maps.corrected[index] == 100 }
+}
+
+test "drift stays within its strength, and is smooth" (seed: u64, number: u16) {
+  readings = experiment(corners, 10, 0, seed).readings(number)
+  for index, reading in readings {
+    expect 90.0 <= reading <= 110.0
+    if index % 12 > 0 { expect (reading - readings[index - 1]).abs() < 2.5 }
+    if index >= 12 { expect (reading - readings[index - 12]).abs() < 2.5 }
+  }
+}
+
+test "every well drifts both ways, along rows and down columns" {
+  plates = List.filled_by(200, number => experiment(corners, 10, 0).readings(number))
+  for index in 0..96 {
+    expect plates.any(plate => plate[index] > 107.0) and plates.any(plate => plate[index] < 93.0)
+  }
+
+  for far in [11, 84] {
+    expect plates.any(plate => plate[far] - plate[0] > 5.0)
+    expect plates.any(plate => plate[far] - plate[0] < -5.0)
+  }
+}
+
+test "the seed and the number decide a plate, and the controls don't" (seed: u32) {
+  readings = experiment(corners, 10, 5, seed).readings(1)
+  expect experiment("B2:C4", 10, 5, seed).readings(1) == readings
+  expect experiment(corners, 10, 5, seed).readings(2) != readings
+  expect experiment(corners, 10, 5, u64(seed) + 1).readings(1) != readings
+}
