@@ -1,0 +1,69 @@
+// Simulates many plates, and judges whether their residuals stayed within a tolerance.
+import ./percent { Percent, true_signal }
+import ./plates { Plate, Well }
+import ./simulation { Experiment, Maps }
+
+pub type Tolerance = Percent where it >= 0, "can't be negative"
+pub type PlateCount = Int where it >= 1
+
+// The reading that's furthest from the true signal, among some that were seen. Plates count from 1.
+pub data Worst { error: Percent, plate_number: Int, well: Well }
+
+pub data Survey {
+  plate_count: PlateCount,
+  tolerance: Tolerance,
+  failed_plates: Int = 0,
+  worst_raw: Worst? = none,
+  worst_edge: Worst? = none,
+  worst_inner: Worst? = none,  // A plate with only two rows or columns has no inner wells.
+}
+
+spec fn all_within(readings: [Percent], tolerance: Tolerance) -> Bool {
+  every reading in readings { 100 - tolerance <= reading <= 100 + tolerance }
+}
+
+pub fn is_within(corrected: Percent, tolerance: Tolerance) -> Bool {
+  (corrected - true_signal).abs() <= tolerance
+}
+
+// In a tie, the one that was seen first is kept.
+fn worse(so_far: Worst?, next: Worst) -> Worst {
+  if so_far is some(worst) and worst.error.abs() >= next.error.abs() { worst } else { next }
+}
+
+pub fn run(experiment: Experiment, plate_count: PlateCount, tolerance: Tolerance) -> Survey {
+  claim result.passed() == every done in 0..plate_count {
+    all_within(experiment.simulate(done + 1).corrected, tolerance)
+  }
+
+  plate = experiment.layout.plate
+  var survey = Survey { plate_count, tolerance }
+  for done in 0..plate_count {
+    plate_number = done + 1
+    maps = experiment.simulate(plate_number)
+    if not maps.corrected.all(reading => is_within(reading, tolerance)) {
+      survey.failed_plates += 1
+    }
+
+    survey.note_worst(plate, plate_number, maps)
+  }
+
+  survey
+}
+
+fn Survey.note_worst(edit self, plate: Plate, plate_number: Int, maps: Maps) {
+  for index, well in plate.wells() {
+    raw = Worst { error: maps.raw[index] - true_signal, plate_number, well }
+    @worst_raw = worse(@worst_raw, raw)
+
+    edit worst = if plate.is_edge(well) { @worst_edge } else { @worst_inner }
+    worst = worse(worst, Worst { ..raw, error: maps.corrected[index] - true_signal })
+  }
+}
+
+pub fn Survey.passed(self) -> Bool { @failed_plates == 0 }
+
+// The largest residual in any well.
+pub fn Survey.worst(self) -> Worst {
+  worse(@worst_inner, @worst_edge else panic("every plate has an edge, and one was simulated"))
+}

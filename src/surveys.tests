@@ -1,0 +1,56 @@
+import ./samples { layout_of }
+import ./simulation { Strength }
+
+fn rim_loss_only(controls: Str, edge_loss: Strength) -> Experiment {
+  Experiment { layout: layout_of("96", controls), drift: 0, edge_loss, seed: 1 }
+}
+
+test "a residual that equals the tolerance passes, and one just beyond it fails" (loss: Strength) {
+  // The residual is negative with inner controls, and positive with those on the rim.
+  experiment = rim_loss_only(each("B2,B11,G2,G11", "A1,A12,H1,H12", "A2,C1,H7"), loss)
+  expect run(experiment, 3, loss).passed()
+  if loss > 0 { expect run(experiment, 3, loss - 0.01).failed_plates == 3 }
+}
+
+test "edge wells and inner wells each have their worst" {
+  survey = run(rim_loss_only("A1,A12,H1,H12", 8), 2, 5)
+  a1 = Well { row: 0, column: 0 }
+  expect survey.worst_raw == Worst { error: -8, plate_number: 1, well: a1 }
+  expect survey.worst_edge == Worst { error: 0, plate_number: 1, well: a1 }
+  expect survey.worst() == Worst { error: 8, plate_number: 1, well: Well { row: 1, column: 1 } }
+}
+
+test "a plate with two rows has no inner wells" {
+  experiment = Experiment { layout: layout_of("6", "A1,A3,B2"), drift: 5, edge_loss: 5, seed: 1 }
+  survey = run(experiment, 5, 1)
+  expect survey.worst_inner is none and survey.worst_edge == survey.worst()
+}
+
+test "controls that are spread out correct drift, and huddled ones make it worse" {
+  spread = Experiment { layout: layout_of("96", "B3,B10,G3,G10"), drift: 10, edge_loss: 0, seed: 1 }
+  huddled = Experiment { ..spread, layout: layout_of("96", "A1:B2") }
+  good = run(spread, 200, 5)
+  bad = run(huddled, 200, 5)
+  raw = good.worst_raw else panic("plates were simulated")
+  expect good.worst().error.abs() < raw.error.abs() < bad.worst().error.abs()
+}
+
+test "matches a plain count" (
+  seed: u64,
+  drift: Strength,
+  edge_loss: Strength,
+  tolerance: Strength,
+) {
+  experiment = Experiment { layout: layout_of("24", "A1,B5,D2,C3"), drift, edge_loss, seed }
+  largest = List.filled_by(8, done => {
+    corrected = experiment.simulate(done + 1).corrected
+    corrected.map(reading => (reading - 100).abs()).max() else panic("a plate has wells")
+  })
+
+  survey = run(experiment, 8, tolerance)
+  worst = survey.worst()
+  expect survey.failed_plates == largest.count(size => size > tolerance)
+  expect largest.max() == worst.error.abs()
+  expect experiment.simulate(worst.plate_number).corrected[worst.well.row * 6 + worst.well.column]
+    == worst.error + 100
+}
