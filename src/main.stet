@@ -1,17 +1,85 @@
 import cli
+import io
+import system
+import ./layouts { Layout }
+import ./names
 import ./plates { Plate }
+import ./report
+import ./simulation { Experiment, Strength }
+import ./surveys { PlateCount, Tolerance }
 
 // Checks whether a microplate's control wells can correct drift and edge evaporation.
+// Percentages are of the true signal, with up to two decimal places.
 data Options {
-  plate: Plate,  // ROWSxCOLUMNS, or a standard number of wells such as 96
+  plate: Plate,               // ROWSxCOLUMNS, or a standard number of wells such as 96
+  controls: ControlLists,     // wells and blocks, such as A1,H12,C3:F3
+  drift: Strength,            // the most that drift moves a reading, up or down
+  edge: Strength,             // how much of its reading each edge well loses
+  tolerance: Tolerance,       // the largest residual that passes
+  plates: PlateCount = 1000,  // how many plates to simulate
+  seed: u64 = 1,              // chooses the simulated plates
 }
 
-Options is cli.Cli { plate as "--plate SIZE" }
+type ControlLists = List<Text> where it.size > 0
+
+Options is cli.Cli {
+  plate as "--plate SIZE"
+  controls as "--controls WELLS"
+  drift as "--drift PERCENT"
+  edge as "--edge PERCENT"
+  tolerance as "--tolerance PERCENT"
+}
+
+table Outcome | exit_code: u8 {
+  passed      | 0
+  failed      | 1
+  refused     | 2
+  output_lost | 3
+}
+
+type Refused { reason: Text }
+
+fn read_layout(plate: Plate, controls: Str) -> Layout {
+  blocks = names.read_blocks(controls) catch e {
+    fail Refused { reason: "'{e.part}' isn't a well such as B7, or a block such as A1:H2" }
+  }
+
+  layouts.from_blocks(plate, blocks) catch refusal {
+    fail Refused {
+      reason: match refusal {
+        :off_plate(well) => "the controls reach {names.well_name(well)}, off the {plate} plate"
+        :in_one_line => "the controls are all in one line, so no plane can be fitted"
+      },
+    }
+  }
+}
+
+fn run(options: Options) -> Outcome {
+  layout = read_layout(options.plate, options.controls.join(","))
+  experiment = Experiment {
+    layout,
+    drift: options.drift,
+    edge_loss: options.edge,
+    seed: options.seed,
+  }
+
+  survey = surveys.run(experiment, options.plates, options.tolerance)
+  io.write_stdout(report.summary(experiment, survey))
+  if survey.passed() { :passed } else { :failed }
+}
+
+fn stop(outcome: Outcome, message: Str) -> u8 {
+  io.report(outcome.exit_code, "platebias: {system.unquoted_line(message)}")
+}
 
 fn main() -> u8 {
   options = cli.read<Options>("platebias") catch e { return cli.report(e) }
-  plate = options.plate
-  edge_count = plate.wells().count(well => plate.is_edge(well))
-  Console.print("{plate} plate, with {edge_count} edge wells")
-  0
+  outcome = run(options) catch e {
+    return match e {
+      Refused(refused) => stop(:refused, refused.reason)
+      io.Error(error) => stop(:output_lost, "the output was lost: {error}")
+    }
+  }
+
+  outcome.exit_code
 }

@@ -3,9 +3,76 @@ import server/scenarios { CommandResult, run_command }
 
 fn with_tool(scene: fn()) { scenarios.run(main, autostart: false, scene) }
 
-test "describes the plate" with scenarios {
+fn refusal(message: Str) -> CommandResult {
+  CommandResult { exit_code: 2, stderr: "platebias: {message}\n" }
+}
+
+// With no drift, the answers can be worked out by hand.
+const rim_loss = "--plate 96 --controls A1,A12,H1,H12 --drift 0 --edge 8 --plates 3"
+
+const rim_loss_figures = """
+  8x12 plate, 4 controls, drift up to ±0.00%, edge loss 8.00%, seed 1
+  Worst error before correction    -8.00% in A1 of plate 1
+  Worst residual, edge wells        0.00% in A1 of plate 1
+  Worst residual, inner wells      +8.00% in B2 of plate 1
+
+  """
+
+test "a layout that stays within the tolerance passes" with scenarios {
   with_tool(() => {
-    expect run_command("--plate 96") == CommandResult { stdout: "8x12 plate, with 36 edge wells\n" }
-    expect run_command("--plate 97").exit_code == 2
+    verdict = "PASS: every residual on 3 plates stayed within ±8.00%"
+    expect run_command("{rim_loss} --tolerance 8")
+      == CommandResult { stdout: "{verdict}\n{rim_loss_figures}" }
+  })
+}
+
+test "a layout that goes beyond the tolerance fails" with scenarios {
+  with_tool(() => {
+    verdict = "FAIL: 3 of 3 plates had a residual beyond ±7.99%"
+    expect run_command("{rim_loss} --tolerance 7.99")
+      == CommandResult { exit_code: 1, stdout: "{verdict}\n{rim_loss_figures}" }
+  })
+}
+
+const drifting = "--plate 24 --drift 10 --edge 3 --tolerance 5 --plates 20"
+
+test "the same options give the same result, and another seed gives another" with scenarios {
+  with_tool(() => {
+    first = run_command("{drifting} --controls A1,B6,D2")
+    expect run_command("{drifting} --controls D2 --controls B6,A1") == first
+
+    other = run_command("{drifting} --controls A1,B6,D2 --seed 2")
+    expect other.stdout.lines()[2..] != first.stdout.lines()[2..]
+  })
+}
+
+test "controls in one line are refused, however many plates would follow" with scenarios {
+  with_tool(() => {
+    expect run_command("{drifting} --controls A1,B2,D4 --plates 1000000000000")
+      == refusal("the controls are all in one line, so no plane can be fitted")
+  })
+}
+
+test "controls that aren't wells of the plate are refused" with scenarios {
+  with_tool(() => {
+    expect run_command("{drifting} --controls A1,B2,E1")
+      == refusal("the controls reach E1, off the 4x6 plate")
+    expect run_command("{drifting} --controls A1,2B")
+      == refusal("'2B' isn't a well such as B7, or a block such as A1:H2")
+  })
+}
+
+table BadOption      | option: Str      | message: Str {
+  strong_drift       | "--drift 100.01" | "--drift must be 0 to 100"
+  negative_edge      | "--edge -1"      | "--edge must be 0 to 100"
+  not_a_number       | "--edge nan"     | "--edge has to be a number with at most 2 decimal places"
+  negative_tolerance | "--tolerance -1" | "--tolerance: can't be negative"
+  no_plates          | "--plates 0"     | "--plates must be at least 1"
+}
+
+test "a number out of range is refused" (bad: BadOption) with scenarios {
+  with_tool(() => {
+    expect run_command("{drifting} --controls A1:B2 {bad.option}")
+      == refusal("{bad.message} (see --help)")
   })
 }

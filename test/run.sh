@@ -19,8 +19,16 @@ expect_text() {
   grep -qF -- "$2" "$1" || { echo "expected '$2' in $1, but got: $(cat "$1")"; exit 1; }
 }
 
-expect_exit 0 "$PROGRAM" --plate 96
-expect_text out '8x12 plate'
+effects='--drift 5 --edge 2 --tolerance 5'
+
+expect_exit 0 "$PROGRAM" --plate 96 --controls B3,B10,G3,G10 $effects
+expect_text out 'PASS: every residual on 1,000 plates'
+
+expect_exit 1 "$PROGRAM" --plate 96 --controls A1:B2 $effects
+expect_text out FAIL
+
+expect_exit 2 "$PROGRAM" --plate 96 --controls A1:H1 $effects
+expect_text err 'all in one line'
 
 expect_exit 0 "$PROGRAM" --help
 expect_text out usage
