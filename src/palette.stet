@@ -1,0 +1,69 @@
+// The heat maps' colours: pale yellow for a low reading, through teal, to navy for a high one.
+import shading { srgb }
+import ./percent { Percent }
+
+// sRGB bytes, exactly as they're written in the picture.
+pub data Color { red: u8, green: u8, blue: u8 }
+
+pub Color is Shown {
+  fn text(self) -> Text { "#{@red.hex(2)}{@green.hex(2)}{@blue.hex(2)}" }
+}
+
+// No channel is brighter, so the colour is no lighter by any measure, or to a colour-blind eye.
+spec fn is_no_lighter(color: Color, than: Color) -> Bool {
+  color.red <= than.red and color.green <= than.green and color.blue <= than.blue
+}
+
+// Each channel has to fall from one stop to the next.
+const stops: [u32] = [0xfffbd6, 0xb9e4c0, 0x56b8b4, 0x2482a6, 0x1c4a86, 0x0d1745]
+
+pub const darkest = 127
+pub type Shade = Int where 0 <= it <= darkest
+
+fn blend_stops(shade: Int) -> Color {
+  position = F32(shade * (stops.size - 1)) / F32(darkest)
+  before = min(shade * (stops.size - 1) / darkest, stops.size - 2)
+  blend = srgb(stops[before]).mix(srgb(stops[before + 1]), position - F32(before))
+  [red, green, blue, _] = blend.opaque().to_packed().le_bytes()
+  Color { red, green, blue }
+}
+
+const ramp: List<Color> = List.filled_by(darkest + 1, shade => blend_stops(shade))
+
+pub fn shade_color(shade: Shade) -> Color { ramp[shade] }
+
+proof fn the_ramp_darkens(from: Shade, to: Shade) {
+  require from <= to
+
+  claim is_no_lighter(ramp[to], ramp[from])
+
+  if from < to {
+    prove is_no_lighter(ramp[to], ramp[to - 1]) by { cases to }
+    the_ramp_darkens(from, to - 1)
+  }
+}
+
+// The readings that get the lightest and the darkest colour.
+pub data Scale { low: Percent, high: Percent } where low < high
+
+pub fn Scale.shade(self, reading: Percent) -> Shade {
+  claim if reading <= @low { result == 0 }
+  claim if reading >= @high { result == darkest }
+
+  if reading <= @low { return 0 }
+  if reading >= @high { return darkest }
+  above_low = i128(reading.units) - @low.units
+  span = i128(@high.units) - @low.units
+  Shade(above_low * (darkest + 1) / span)
+}
+
+pub fn Scale.color(self, reading: Percent) -> Color { shade_color(@shade(reading)) }
+
+pub proof fn a_higher_reading_is_never_lighter(scale: Scale, lower: Percent, higher: Percent) {
+  require lower <= higher
+
+  claim is_no_lighter(scale.color(higher), scale.color(lower))
+
+  prove scale.shade(lower) <= scale.shade(higher)
+  the_ramp_darkens(scale.shade(lower), scale.shade(higher))
+}
