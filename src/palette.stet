@@ -65,5 +65,6 @@ pub proof fn a_higher_reading_is_never_lighter(scale: Scale, lower: Percent, hig
   claim is_no_lighter(scale.color(higher), scale.color(lower))
 
   prove scale.shade(lower) <= scale.shade(higher)
+
   the_ramp_darkens(scale.shade(lower), scale.shade(higher))
 }

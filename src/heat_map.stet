@@ -1,0 +1,93 @@
+// Draws one plate's readings in SVG, with the top left corner of its wells at the origin.
+import markup
+import ./layouts { Layout }
+import ./names
+import ./palette { Scale }
+import ./percent { Percent }
+import ./plates { Plate, Well }
+
+// Lengths are in pixels. A plate that has too many wells to fit is drawn larger.
+const usual_length = 384
+const min_pitch = 16
+
+// The distance between the centres of neighbouring wells.
+fn pitch_of(plate: Plate) -> Int {
+  max(usual_length / max(plate.rows, plate.columns), min_pitch)
+}
+
+pub fn width(plate: Plate) -> Int { plate.columns * pitch_of(plate) }
+pub fn height(plate: Plate) -> Int { plate.rows * pitch_of(plate) }
+
+fn center(row_or_column: Int, pitch: Int) -> Int { row_or_column * pitch + pitch / 2 }
+
+fn labels(plate: Plate) -> List<Html> {
+  pitch = pitch_of(plate)
+  var labels = List<Html>()
+  for row in 0..plate.rows {
+    y = center(row, pitch) + 4
+    labels.push("<text x='-6' y='{y}' text-anchor='end'>{names.row_name(row)}</text>\n")
+  }
+
+  // Three digits are wider than a well.
+  step = if plate.columns < 100 { 1 } else { 5 }
+  for column in 0..plate.columns by step {
+    x = center(column, pitch)
+    labels.push("<text x='{x}' y='-6' text-anchor='middle'>{column + 1}</text>\n")
+  }
+
+  labels
+}
+
+// A viewer shows the title when the pointer is over the well.
+fn disc(well: Well, reading: Percent, scale: Scale, pitch: Int) -> Html {
+  x = center(well.column, pitch)
+  y = center(well.row, pitch)
+  fill = "{scale.color(reading)}"
+  title = "{names.well_name(well)} {reading}%"
+  "<circle cx='{x}' cy='{y}' r='{pitch * 3 / 8}' fill='{fill}'><title>{title}</title></circle>\n"
+}
+
+// The marks are outlines, so that a well's colour still shows its reading alone. Each has a white
+// border to stand out on any shade.
+fn mark(outline: Str, color: Str) -> Html {
+  """
+    <g fill='none' stroke-linecap='round' stroke-linejoin='round' pointer-events='none'>
+    <path d='{outline}' stroke='#fff' stroke-width='3.5'/>
+    <path d='{outline}' stroke='{color}' stroke-width='1.5'/></g>
+
+    """
+}
+
+pub fn control_marks(wells: [Well], pitch: Int) -> Html {
+  side = pitch - 4
+  squares = wells.map(well => {
+    "M{well.column * pitch + 2} {well.row * pitch + 2}h{side}v{side}h-{side}z"
+  })
+
+  mark(squares.join(""), "#111")
+}
+
+pub fn miss_marks(wells: [Well], pitch: Int) -> Html {
+  arm = pitch / 7
+  crosses = wells.map(well => {
+    start = "M{center(well.column, pitch) - arm} {center(well.row, pitch) - arm}"
+    "{start}l{2 * arm} {2 * arm}m0 -{2 * arm}l-{2 * arm} {2 * arm}"
+  })
+
+  mark(crosses.join(""), "#d7191c")
+}
+
+// `misses` are the wells to mark as beyond the tolerance.
+pub fn draw(layout: Layout, readings: [Percent], scale: Scale, misses: [Well]) -> Html {
+  require readings.size == layout.plate.well_count()
+
+  plate = layout.plate
+  pitch = pitch_of(plate)
+  discs = List.filled_by(readings.size, at => disc(plate.well_at(at), readings[at], scale, pitch))
+  """
+    <g font-size='10' fill='#555'>{labels(plate)}</g>
+    <g stroke='#fff' stroke-opacity='0.6'>{discs}</g>
+    <rect width='{width(plate)}' height='{height(plate)}' fill='none' stroke='#555'/>
+    {control_marks(layout.controls, pitch)}{miss_marks(misses, pitch)}
+    """
+}

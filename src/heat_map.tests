@@ -1,0 +1,31 @@
+import ./samples { layout_of }
+
+const scale = Scale { low: 90, high: 110 }
+
+fn six_wells(misses: [Well]) -> Text {
+  draw(layout_of("6", "A1,A3,B2"), [90, 100, 100, 100, 100, 110], scale, misses).xml()
+}
+
+test "each well is drawn in its place, in its reading's colour" {
+  svg = six_wells([])
+  expect svg.count("<circle") == 6
+  expect svg.contains("cx='64' cy='64' r='48' fill='#fffbd6'><title>A1 90.00%<")
+  expect svg.contains("cx='320' cy='192' r='48' fill='#0d1745'><title>B3 110.00%<")
+}
+
+test "rows and columns are labelled" {
+  svg = six_wells([])
+  expect svg.contains("y='196' text-anchor='end'>B<")
+  expect svg.contains("x='320' y='-6' text-anchor='middle'>3<")
+}
+
+test "controls are boxed, and misses are crossed" {
+  svg = six_wells([Well { row: 1, column: 0 }])
+  expect svg.contains("d='M2 2h124v124h-124zM258 2h124v124h-124zM130 130h124v124h-124z'")
+  expect svg.contains("d='M46 174l36 36m0 -36l-36 36'")
+}
+
+test "a dense plate is drawn larger, so that its wells stay visible" {
+  expect width(Plate { rows: 8, columns: 12 }) == 384
+  expect width(Plate { rows: 32, columns: 48 }) == 48 * 16
+}
