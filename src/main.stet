@@ -5,6 +5,7 @@ import ./layouts { Layout }
 import ./names
 import ./plates { Plate }
 import ./report
+import ./sheet
 import ./simulation { Experiment, Strength }
 import ./surveys { PlateCount, Tolerance }
 
@@ -18,6 +19,7 @@ data Options {
   tolerance: Tolerance,       // the largest residual that passes
   plates: PlateCount = 1000,  // how many plates to simulate
   seed: u64 = 1,              // chooses the simulated plates
+  out: cli.File?,             // where to save the worst plate's heat maps, as SVG
 }
 
 type ControlLists = List<Text> where it.size > 0
@@ -28,6 +30,7 @@ Options is cli.Cli {
   drift as "--drift PERCENT"
   edge as "--edge PERCENT"
   tolerance as "--tolerance PERCENT"
+  out as "-o --out FILE"
 }
 
 table Outcome | exit_code: u8 {
@@ -64,6 +67,11 @@ fn run(options: Options) -> Outcome {
   }
 
   survey = surveys.run(experiment, options.plates, options.tolerance)
+  if options.out is some(file) {
+    svg = sheet.draw(experiment, survey, survey.worst().plate_number)
+    io.save_or_print(file.path(), add => add(svg))
+  }
+
   io.write_stdout(report.summary(experiment, survey))
   if survey.passed() { :passed } else { :failed }
 }

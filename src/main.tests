@@ -1,5 +1,5 @@
 // These tests run the real main on a simulated machine.
-import server/scenarios { CommandResult, run_command }
+import server/scenarios { CommandResult, read_file, run_command }
 
 fn with_tool(scene: fn()) { scenarios.run(main, autostart: false, scene) }
 
@@ -74,5 +74,28 @@ test "a number out of range is refused" (bad: BadOption) with scenarios {
   with_tool(() => {
     expect run_command("{drifting} --controls A1:B2 {bad.option}")
       == refusal("{bad.message} (see --help)")
+  })
+}
+
+test "the worst plate's heat maps are saved, even when the layout fails" with scenarios {
+  with_tool(() => {
+    run = run_command("{rim_loss} --tolerance 5 --out maps.svg")
+    expect run == run_command("{rim_loss} --tolerance 5")
+    expect read_file("maps.svg") is some(svg) and svg.contains("Plate 1, the worst, has 60 wells")
+  })
+}
+
+test "a refused layout saves nothing" with scenarios {
+  with_tool(() => {
+    expect run_command("{drifting} --controls A1:A6 --out maps.svg").exit_code == 2
+    expect read_file("maps.svg") is none
+  })
+}
+
+test "a picture that can't be saved isn't mistaken for a verdict" with scenarios {
+  with_tool(() => {
+    run = run_command("{rim_loss} --tolerance 8 --out nowhere/maps.svg")
+    expect run.exit_code == 3 and run.stdout == ""
+    expect run.stderr.contains("no such file or folder")
   })
 }

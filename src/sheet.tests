@@ -1,0 +1,54 @@
+import ./samples { layout_of }
+
+test "the scale holds all three maps, with the true signal in its middle" {
+  expect shared_scale(Maps { raw: [93], fitted: [101], corrected: [104] })
+    == Scale { low: 93, high: 107 }
+  expect shared_scale(Maps { raw: [99], fitted: [112], corrected: [87] })
+    == Scale { low: 87, high: 113 }
+  expect shared_scale(Maps { raw: [100], fitted: [100], corrected: [100] })
+    == Scale { low: 99, high: 101 }
+}
+
+// Returns the raw, fitted and corrected parts of a picture.
+fn panels_of(svg: Str) -> List<Text> {
+  svg.split_text("<text y='-26'").list()[1..].map(part => copy part)
+}
+
+test "each map shows its own readings, and only the corrected one has crosses" {
+  experiment = Experiment { layout: layout_of("12", "A1,A4,C1"), drift: 0, edge_loss: 8, seed: 1 }
+  svg = draw(experiment, surveys.run(experiment, 2, 5), 1)
+  expect svg.contains(">Plate 1, the worst, has 2 wells beyond the tolerance.<")
+
+  [raw, fitted, corrected] = panels_of(svg) else panic("there are three maps")
+  expect raw.contains(">Raw<") and raw.contains(">B2 100.00%<")
+  expect fitted.contains(">Fitted plane<") and fitted.contains(">B2 92.00%<")
+  expect corrected.contains(">Corrected<") and corrected.contains(">B2 108.00%<")
+
+  cross = "l26 26m"
+  expect [raw.count(cross), fitted.count(cross)] == [0, 0]
+  expect corrected.count(cross) == 4  // Each of the two is drawn over its white border.
+}
+
+// Reads each well's reading and fill back out of a picture.
+fn drawn_wells(svg: Str) -> List<(F64, Int)> {
+  svg.lines().filter(line => line.contains("<circle")).map(line => {
+    (_, some(from_fill)) = line.cut_text("fill='#") else panic("a well has a fill")
+    (before_percent, _) = line.cut('%')
+    (_, some(reading)) = before_percent.cut_last(' ') else panic("a well has a title")
+    (
+      reading.to_float() else panic("a reading is a number"),
+      Int(from_fill[..6].parse_digits(16) else panic("a fill is in hex")),
+    )
+  })
+}
+
+test "across the whole picture, no higher reading has a brighter channel" (seed: u64) {
+  experiment = Experiment { layout: layout_of("24", "A1,B2,C5"), drift: 12, edge_loss: 6, seed }
+  wells = drawn_wells(draw(experiment, surveys.run(experiment, 1, 5), 1)).sorted_by(well => well.0)
+  expect wells.size == 3 * 24
+  for at in 1..wells.size {
+    for shift in [0, 8, 16] {
+      expect ((wells[at].1 >> shift) & 255) <= ((wells[at - 1].1 >> shift) & 255)
+    }
+  }
+}
