@@ -1,5 +1,6 @@
 // Draws one plate's readings in SVG, with the top left corner of its wells at the origin.
 import markup
+import ./blend
 import ./layouts { Layout }
 import ./names
 import ./palette { Scale }
@@ -9,10 +10,11 @@ import ./plates { Plate, Well }
 // Lengths are in pixels. A plate that has too many wells to fit is drawn larger.
 const usual_length = 384
 const min_pitch = 16
+const tile_size = 4
 
-// The distance between the centres of neighbouring wells.
+// The distance between the centres of neighbouring wells, which is a whole number of tiles.
 fn pitch_of(plate: Plate) -> Int {
-  max(usual_length / max(plate.rows, plate.columns), min_pitch)
+  max(usual_length / max(plate.rows, plate.columns), min_pitch) / tile_size * tile_size
 }
 
 pub fn width(plate: Plate) -> Int { plate.columns * pitch_of(plate) }
@@ -68,7 +70,7 @@ pub fn control_marks(wells: [Well], pitch: Int) -> Html {
 }
 
 pub fn miss_marks(wells: [Well], pitch: Int) -> Html {
-  arm = pitch / 7
+  arm = max(pitch / 7, 3)
   crosses = wells.map(well => {
     start = "M{center(well.column, pitch) - arm} {center(well.row, pitch) - arm}"
     "{start}l{2 * arm} {2 * arm}m0 -{2 * arm}l-{2 * arm} {2 * arm}"
@@ -83,9 +85,11 @@ pub fn draw(layout: Layout, readings: [Percent], scale: Scale, misses: [Well]) -
 
   plate = layout.plate
   pitch = pitch_of(plate)
+  tiles = blend.draw(plate, readings, scale, pitch / tile_size)
   discs = List.filled_by(readings.size, at => disc(plate.well_at(at), readings[at], scale, pitch))
   """
     <g font-size='10' fill='#555'>{labels(plate)}</g>
+    <g transform='scale({tile_size})' shape-rendering='crispEdges'>{tiles}</g>
     <g stroke='#fff' stroke-opacity='0.6'>{discs}</g>
     <rect width='{width(plate)}' height='{height(plate)}' fill='none' stroke='#555'/>
     {control_marks(layout.controls, pitch)}{miss_marks(misses, pitch)}
