@@ -19,9 +19,13 @@ data Options {
   tolerance: Tolerance,       // the largest residual that passes
   plates: PlateCount = 1000,  // how many plates to simulate
   seed: u64 = 1,              // chooses the simulated plates
-  out: cli.File?,             // where to save the worst plate's heat maps, as SVG
+  out: cli.FileOrDash?,       // where to save the heat maps as SVG, or - to print them
+  show: PlateNumber?,         // which plate to draw, in place of the one with the worst residual
 }
+  where (show else 1) <= plates, "--show is above --plates",
+    show is none or out is not none, "--show needs --out"
 
+type PlateNumber = Int where it >= 1
 type ControlLists = List<Text> where it.size > 0
 
 Options is cli.Cli {
@@ -68,11 +72,18 @@ fn run(options: Options) -> Outcome {
 
   survey = surveys.run(experiment, options.plates, options.tolerance)
   if options.out is some(file) {
-    svg = sheet.draw(experiment, survey, survey.worst().plate_number)
+    svg = sheet.draw(experiment, survey, options.show else survey.worst().plate_number)
     io.save_or_print(file.path(), add => add(svg))
   }
 
-  io.write_stdout(report.summary(experiment, survey))
+  // A picture on standard output has to be alone there.
+  summary = report.summary(experiment, survey)
+  if options.out is some(file) and file.file() is none {
+    io.print_error(summary.trim_end())
+  } else {
+    io.write_stdout(summary)
+  }
+
   if survey.passed() { :passed } else { :failed }
 }
 

@@ -99,3 +99,22 @@ test "a picture that can't be saved isn't mistaken for a verdict" with scenarios
     expect run.stderr.contains("no such file or folder")
   })
 }
+
+test "with --out -, the picture is printed and the verdict goes to standard error" with scenarios {
+  with_tool(() => {
+    saved = run_command("{drifting} --controls A1:B2 --out maps.svg")
+    svg = read_file("maps.svg") else panic("it was saved")
+    expect run_command("{drifting} --controls A1:B2 --out -")
+      == CommandResult { exit_code: 1, stdout: svg, stderr: saved.stdout }
+  })
+}
+
+test "--show draws any plate that was simulated, and no other" with scenarios {
+  with_tool(() => {
+    command = "{rim_loss} --tolerance 5"
+    expect run_command("{command} --out - --show 3").stdout.contains(">Plate 3 has 60 wells")
+    expect run_command("{command} --out - --show 4")
+      == refusal("--show is above --plates (see --help)")
+    expect run_command("{command} --show 3") == refusal("--show needs --out (see --help)")
+  })
+}
