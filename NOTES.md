@@ -3,6 +3,8 @@
 ## Open questions about the spec
 - **Does one bad well fail a layout?** The spec asks "whether the residuals stayed within the tolerance". Here that means every well of every plate, controls and edge wells included. It's the strictest reading, so simulating more plates can turn a pass into a fail, but never the reverse.
 - **Which of the many plates is drawn?** The one with the worst residual, unless the user names another.
+- **Is the plane subtracted, or divided out?** Subtracted, since a plane from huddled controls can reach 0. So the verdict says whether bias is removed, and not whether enough signal is left: a plate whose wells are all on the edge passes even with 100% edge loss.
+- **Is there measurement noise?** No, since the spec names only drift and evaporation. So extra controls get no credit for averaging noise away, and real residuals will be somewhat larger.
 
 ## Rules that must always hold
 1. A well's index maps to one row and column and back again, for any plate size.
@@ -12,3 +14,13 @@
 5. A layout passes exactly when every well of every simulated plate is within the tolerance.
 6. The plane is the best fit to the controls alone, so a plate that's merely tilted is corrected completely.
 7. The same options give the same plates, verdict and picture.
+
+## Other rules
+- Drift's peaks are about three plate lengths apart, so most plates see only part of the range that `--drift` allows.
+- Every edge well, corners included, loses the same share of its drifted reading, on every plate.
+- A plate's readings depend on the seed, its number, its size and the effects, and not on the controls, so layouts are compared on the same plates.
+- A residual that equals the tolerance passes.
+- A well that's named twice is one control. Names may be in either case, and A01 is A1. After row Z come AA, AB and so on.
+- The three maps share one colour scale, centred on 100% and reaching at least 1% each way. It's fitted to the plate that's drawn, so colours can't be compared between pictures.
+- The picture is saved whether the layout passes or fails, and replaces any file of that name. A refused layout saves nothing.
+- A plate may have up to 2^48 wells, the most that a list can hold. Memory runs out long before that, with exit code 102: drawing a million wells takes about 1 GB.

@@ -30,5 +30,9 @@ expect_text out FAIL
 expect_exit 2 "$PROGRAM" --plate 96 --controls A1:H1 $effects
 expect_text err 'all in one line'
 
+# A plate far larger than any that's sold.
+expect_exit 1 "$PROGRAM" --plate 300x400 --controls A1:B2 $effects --plates 10 --out large.svg
+expect_text large.svg '<title>KN400 '
+
 expect_exit 0 "$PROGRAM" --help
 expect_text out usage
