@@ -30,9 +30,6 @@ proof fn no_area_on_a_line(a: Well, b: Well, c: Well, per_row: Int, per_column: 
   require per_row * c.row + per_column * c.column == offset
 
   claim area(a, b, c) == 0
-
-  prove per_row * area(a, b, c) == 0
-  prove per_column * area(a, b, c) == 0
 }
 
 proof fn a_line_holds_them(wells: [Well], per_row: Int, per_column: Int, offset: Int) {

@@ -38,7 +38,7 @@ proof fn the_ramp_darkens(from: Shade, to: Shade) {
   claim is_no_lighter(ramp[to], ramp[from])
 
   if from < to {
-    prove is_no_lighter(ramp[to], ramp[to - 1]) by { cases to }
+    prove is_no_lighter(ramp[to], ramp[to - 1])
     the_ramp_darkens(from, to - 1)
   }
 }
@@ -63,8 +63,6 @@ pub proof fn a_higher_reading_is_never_lighter(scale: Scale, lower: Percent, hig
   require lower <= higher
 
   claim is_no_lighter(scale.color(higher), scale.color(lower))
-
-  prove scale.shade(lower) <= scale.shade(higher)
 
   the_ramp_darkens(scale.shade(lower), scale.shade(higher))
 }
