@@ -2,7 +2,6 @@
 //
 // It's the readings that are blended and not their colours, so every point has the scale's own
 // colour for its value. SVG's gradients can't do that, so the background is made of small tiles.
-import arrays
 import markup
 import shading { mix }
 import ./palette { Scale }
@@ -23,13 +22,15 @@ fn tile_places(well_count: Side, tiles_per_well: Side) -> List<Between> {
   })
 }
 
-fn reading_at(plate: Plate, readings: [Percent], down: Between, across: Between) -> Percent {
-  [above, below] = arrays.map([down.before, down.after], row => {
-    left = readings[plate.index_of(Well { row, column: across.before })]
-    right = readings[plate.index_of(Well { row, column: across.after })]
-    mix(F32(percent.to_float(left)), F32(percent.to_float(right)), across.share)
-  })
+fn along_row(plate: Plate, readings: [Percent], row: Size, across: Between) -> F32 {
+  left = readings[plate.index_of(Well { row, column: across.before })]
+  right = readings[plate.index_of(Well { row, column: across.after })]
+  mix(F32(percent.to_float(left)), F32(percent.to_float(right)), across.share)
+}
 
+fn reading_at(plate: Plate, readings: [Percent], down: Between, across: Between) -> Percent {
+  above = along_row(plate, readings, down.before, across)
+  below = along_row(plate, readings, down.after, across)
   percent.nearest(mix(above, below, down.share))
 }
 
