@@ -75,6 +75,14 @@ fn are_in_one_line(wells: [Well]) -> Bool {
 
 pub fn Layout.new(plate: Plate, controls: [Well]) -> Layout {
   claim succeeds == (controls.all(control => plate.has(control)) and not all_in_line(controls))
+  claim if succeeds {
+    every control in controls { control.row < plate.rows and control.column < plate.columns }
+  }
+
+  claim if fails and not all_in_line(controls) {
+    any control in controls { control.row >= plate.rows or control.column >= plate.columns }
+  }
+
   claim if succeeds { result.plate == plate and result.controls == controls }
 
   if controls.first_where(control => not plate.has(control)) is some(stray) {
