@@ -83,4 +83,11 @@ pub fn Plate.is_edge(self, well: Well) -> Bool {
 }
 
 // Returns every well, in the order of their indexes.
-pub fn Plate.wells(self) -> List<Well> { List.filled_by(@well_count(), index => @well_at(index)) }
+pub fn Plate.wells(self) -> List<Well> {
+  claim result.size == @rows * @columns
+  claim every index, well in result {
+    well.row < @rows and well.column < @columns and well.row * @columns + well.column == index
+  }
+
+  List.filled_by(@well_count(), index => @well_at(index))
+}

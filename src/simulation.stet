@@ -43,6 +43,11 @@ fn Experiment.readings(self, number: Int) -> List<F64> {
 
 // Returns the plate with this number, which doesn't depend on how many others are simulated.
 pub fn Experiment.simulate(self, number: Int) -> Maps {
+  spec well_count = @layout.plate.rows * @layout.plate.columns
+  claim result.raw.size == well_count
+  claim result.fitted.size == well_count
+  claim result.corrected.size == well_count
+
   raw = @readings(number)
   plane = planes.fit(@layout, raw)
   fitted = @layout.plate.wells().map(well => plane.at(well))

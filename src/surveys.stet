@@ -22,6 +22,15 @@ spec fn all_within(readings: [Percent], tolerance: Tolerance) -> Bool {
   every reading in readings { 100 - tolerance <= reading <= 100 + tolerance }
 }
 
+spec fn every_well_passes(plate: Plate, corrected: [Percent], tolerance: Tolerance) -> Bool {
+  every row in 0..plate.rows {
+    every column in 0..plate.columns {
+      corrected.get(row * plate.columns + column) is some(reading)
+        and 100 - tolerance <= reading <= 100 + tolerance
+    }
+  }
+}
+
 pub fn is_within(corrected: Percent, tolerance: Tolerance) -> Bool {
   (corrected - true_signal).abs() <= tolerance
 }
@@ -34,6 +43,13 @@ fn worse(so_far: Worst?, next: Worst) -> Worst {
 pub fn run(experiment: Experiment, plate_count: PlateCount, tolerance: Tolerance) -> Survey {
   claim result.passed() == every done in 0..plate_count {
     all_within(experiment.simulate(done + 1).corrected, tolerance)
+  }
+
+  // No well escapes the verdict by having no reading.
+  claim if result.passed() {
+    every done in 0..plate_count {
+      every_well_passes(experiment.layout.plate, experiment.simulate(done + 1).corrected, tolerance)
+    }
   }
 
   plate = experiment.layout.plate
