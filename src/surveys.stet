@@ -31,6 +31,25 @@ spec fn every_well_passes(plate: Plate, corrected: [Percent], tolerance: Toleran
   }
 }
 
+// The worst is at least as far from the true signal as this reading is.
+spec fn is_as_bad(found: Worst?, reading: Percent) -> Bool {
+  found is some(worst)
+    and (100 - worst.error <= reading <= 100 + worst.error
+      or 100 + worst.error <= reading <= 100 - worst.error)
+}
+
+spec fn is_beyond(found: Worst?, tolerance: Tolerance) -> Bool {
+  found is some(worst) and not (-tolerance <= worst.error <= tolerance)
+}
+
+spec fn Survey.covers(self, reading: Percent) -> Bool {
+  is_as_bad(@worst_edge, reading) or is_as_bad(@worst_inner, reading)
+}
+
+spec fn Survey.shows_a_miss(self) -> Bool {
+  is_beyond(@worst_edge, @tolerance) or is_beyond(@worst_inner, @tolerance)
+}
+
 pub fn is_within(corrected: Percent, tolerance: Tolerance) -> Bool {
   (corrected - true_signal).abs() <= tolerance
 }
@@ -52,9 +71,23 @@ pub fn run(experiment: Experiment, plate_count: PlateCount, tolerance: Tolerance
     }
   }
 
+  claim result.plate_count == plate_count and result.tolerance == tolerance
+
+  // The worst residuals that are reported understate nothing, and never contradict the verdict.
+  claim every done in 0..plate_count {
+    every reading in experiment.simulate(done + 1).corrected { result.covers(reading) }
+  }
+
+  claim result.passed() == not result.shows_a_miss()
+
   plate = experiment.layout.plate
   var survey = Survey { plate_count, tolerance }
   for done in 0..plate_count {
+    invariant survey.passed() == not survey.shows_a_miss()
+    invariant every earlier in 0..done {
+      every reading in experiment.simulate(earlier + 1).corrected { survey.covers(reading) }
+    }
+
     plate_number = done + 1
     maps = experiment.simulate(plate_number)
     if not maps.corrected.all(reading => is_within(reading, tolerance)) {
@@ -68,7 +101,22 @@ pub fn run(experiment: Experiment, plate_count: PlateCount, tolerance: Tolerance
 }
 
 fn Survey.note_worst(edit self, plate: Plate, plate_number: Int, maps: Maps) {
+  proved require maps.corrected.size == plate.well_count()
+
+  claim @shows_a_miss() == ((old self).shows_a_miss() or not all_within(maps.corrected, @tolerance))
+  claim every reading in maps.corrected { @covers(reading) }
+  claim every reading: Percent {
+    if (old self).covers(reading) { @covers(reading) }
+  }
+
   for index, well in plate.wells() {
+    invariant @shows_a_miss()
+      == ((old self).shows_a_miss() or not all_within(maps.corrected[..index], @tolerance))
+    invariant every reading in maps.corrected[..index] { @covers(reading) }
+    invariant every reading: Percent {
+      if (old self).covers(reading) { @covers(reading) }
+    }
+
     raw = Worst { error: maps.raw[index] - true_signal, plate_number, well }
     @worst_raw = worse(@worst_raw, raw)
 
@@ -81,5 +129,10 @@ pub fn Survey.passed(self) -> Bool { @failed_plates == 0 }
 
 // The largest residual in any well.
 pub fn Survey.worst(self) -> Worst {
+  claim result == @worst_edge or result == @worst_inner
+  claim every reading: Percent {
+    if @covers(reading) { is_as_bad(result, reading) }
+  }
+
   worse(@worst_inner, @worst_edge else panic("every plate has an edge, and one was simulated"))
 }

@@ -54,3 +54,37 @@ test "matches a plain count" (
   expect experiment.simulate(worst.plate_number).corrected[worst.well.row * 6 + worst.well.column]
     == worst.error + 100
 }
+
+// Lists the errors of a 4x6 plate's wells, plate by plate, and takes the first of the largest.
+fn model_worst(plates: [List<Percent>], is_wanted: fn(Int, Int) -> Bool) -> Worst? {
+  var errors = List<Worst>()
+  for done, readings in plates {
+    for row in 0..4 {
+      for column in 0..6 {
+        error = readings[row * 6 + column] - 100
+        if is_wanted(row, column) {
+          errors.push(Worst { error, plate_number: done + 1, well: Well { row, column } })
+        }
+      }
+    }
+  }
+
+  copy errors.sorted_by(found => -found.error.units.abs()).first()
+}
+
+test "each of the three worst wells matches a plain search" (
+  seed: u64,
+  drift: Strength,
+  edge_loss: Strength,
+) {
+  experiment = Experiment { layout: layout_of("24", "A1,B5,D2,C3"), drift, edge_loss, seed }
+  plates = List.filled_by(8, done => experiment.simulate(done + 1))
+  corrected = plates.map(maps => maps.corrected)
+
+  survey = run(experiment, 8, 5)
+  expect survey.worst_raw == model_worst(plates.map(maps => maps.raw), (_, _) => true)
+  expect survey.worst_edge
+    == model_worst(corrected, (row, column) => row is 0 | 3 or column is 0 | 5)
+  expect survey.worst_inner
+    == model_worst(corrected, (row, column) => row is 1 | 2 and column is 1..=4)
+}
