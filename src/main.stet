@@ -62,6 +62,21 @@ fn read_layout(plate: Plate, controls: Str) -> Layout {
 }
 
 fn run(options: Options) -> Outcome {
+  // The survey is the one that was asked for, and it alone decides the outcome.
+  claim before surveys.run(asked, plate_count, tolerance) {
+    asked.layout.plate == options.plate
+      and asked.drift == options.drift
+      and asked.edge_loss == options.edge
+      and asked.seed == options.seed
+      and plate_count == options.plates
+      and tolerance == options.tolerance
+  }
+
+  claim if succeeds {
+    last surveys.run returned judged
+      and result == if judged.passed() { Outcome.passed } else { Outcome.failed }
+  }
+
   layout = read_layout(options.plate, options.controls.join(","))
   experiment = Experiment {
     layout,
@@ -92,6 +107,11 @@ fn stop(outcome: Outcome, message: Str) -> u8 {
 }
 
 fn main() -> u8 {
+  // Scripts rely on these codes, so a refusal or a lost picture must never look like a verdict.
+  claim if run returned :passed { result == 0 }
+  claim if run returned :failed { result == 1 }
+  claim if run failed _ { result >= 2 }
+
   options = cli.read<Options>("platebias") catch e { return cli.report(e) }
   outcome = run(options) catch e {
     return match e {
