@@ -83,6 +83,7 @@ pub fn Layout.new(plate: Plate, controls: [Well]) -> Layout {
     any control in controls { control.row >= plate.rows or control.column >= plate.columns }
   }
 
+  claim if fails Refusal.in_one_line { all_in_line(controls) }
   claim if succeeds { result.plate == plate and result.controls == controls }
 
   if controls.first_where(control => not plate.has(control)) is some(stray) {
@@ -93,14 +94,60 @@ pub fn Layout.new(plate: Plate, controls: [Well]) -> Layout {
   Layout { plate, controls: copy controls }
 }
 
+spec fn is_in(well: Well, block: Block) -> Bool {
+  block.top_left.row <= well.row <= block.bottom_right.row
+    and block.top_left.column <= well.column <= block.bottom_right.column
+}
+
+spec fn is_named(well: Well, blocks: [Block]) -> Bool {
+  any block in blocks { is_in(well, block) }
+}
+
+spec fn names_a_triangle(blocks: [Block]) -> Bool {
+  any a: Well {
+    any b: Well {
+      any c: Well {
+        is_named(a, blocks) and is_named(b, blocks) and is_named(c, blocks) and area(a, b, c) != 0
+      }
+    }
+  }
+}
+
 // A well that's in several blocks is one control, and the order of the blocks doesn't matter.
 pub fn from_blocks(plate: Plate, blocks: [Block]) -> Layout {
+  claim if succeeds { result.plate == plate }
+  claim if succeeds {
+    every well: Well { result.controls.has(well) == is_named(well, blocks) }
+  }
+
+  // A layout is never refused as a line while three of the wells that it names make a triangle.
+  claim if fails Refusal.in_one_line { not names_a_triangle(blocks) }
+
+  // And one that names a triangle, with every block on the plate, isn't refused at all.
+  claim if names_a_triangle(blocks) and blocks.all(block => plate.has(block.bottom_right)) {
+    succeeds
+  }
+
   var controls = Set<Well>()
-  for block in blocks {
+  for at, block in blocks {
+    invariant every well: Well { controls.has(well) == is_named(well, blocks[..at]) }
+
     // This is tested before the block is listed, since a mistyped corner could be very far away.
     if not plate.has(block.bottom_right) { fail Refusal.off_plate(block.bottom_right) }
     for row in block.top_left.row..=block.bottom_right.row {
+      invariant every well: Well {
+        controls.has(well)
+          == (is_named(well, blocks[..at]) or (is_in(well, block) and well.row < row))
+      }
+
       for column in block.top_left.column..=block.bottom_right.column {
+        invariant every well: Well {
+          controls.has(well)
+            == (is_named(well, blocks[..at])
+              or (is_in(well, block)
+                and (well.row < row or (well.row == row and well.column < column))))
+        }
+
         controls.add(Well { row, column })
       }
     }
