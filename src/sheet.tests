@@ -1,4 +1,6 @@
+import ./pictures { Picture }
 import ./samples { layout_of }
+import ./simulation { Strength }
 
 test "the scale holds all three maps, with the true signal in its middle" {
   expect shared_scale(Maps { raw: [93], fitted: [101], corrected: [104] })
@@ -49,6 +51,56 @@ test "across the whole picture, no higher reading has a brighter channel" (seed:
   for at in 1..wells.size {
     for shift in [0, 8, 16] {
       expect ((wells[at].1 >> shift) & 255) <= ((wells[at - 1].1 >> shift) & 255)
+    }
+  }
+}
+
+table Sample | size: Str | controls: Str {
+  smallest   | "2x2"     | "A1,A2,B1"
+  spread     | "24"      | "A1,B5,D2,C3"
+  huddled    | "96"      | "A1:B2"
+  tall       | "25x3"    | "B1,M3,X2"
+}
+
+// Options to generate, for tests that hold of any picture.
+data Drawing {
+  sample: Sample,
+  drift: Strength,
+  edge_loss: Strength,
+  tolerance: Strength,
+  seed: u64,
+}
+
+fn Drawing.experiment(self) -> Experiment {
+  layout = layout_of(@sample.size, @sample.controls)
+  Experiment { layout, drift: @drift, edge_loss: @edge_loss, seed: @seed }
+}
+
+fn Drawing.picture(self) -> Picture {
+  pictures.read(draw(@experiment(), surveys.run(@experiment(), 1, @tolerance), 1))
+}
+
+test "the legend's bar darkens as its labels rise" (drawing: Drawing) {
+  legend = drawing.picture().legend
+  for x in 1..legend.bar.size {
+    expect pictures.is_no_lighter(legend.bar[x], legend.bar[x - 1])
+  }
+
+  expect legend.bar.first() != legend.bar.last()
+
+  [low, middle, high] = legend.labels else panic("the bar has three labels")
+  expect [low.x, 2 * middle.x, high.x] == [0, legend.bar.size, legend.bar.size]
+  expect low.reading <= 99 and middle.reading == 100 and high.reading == 200 - low.reading
+}
+
+test "every well has the colour that the legend gives for its reading" (drawing: Drawing) {
+  picture = drawing.picture()
+  [low, .., high] = picture.legend.labels else panic("both ends of the bar are labelled")
+  for panel in picture.panels {
+    expect panel.discs.size == drawing.experiment().layout.plate.well_count()
+    for disc in panel.discs {
+      expect low.reading <= disc.reading <= high.reading
+      expect disc.fill == picture.legend.color_at(disc.reading)
     }
   }
 }

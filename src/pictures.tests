@@ -1,0 +1,91 @@
+// Reads a finished SVG back as a viewer would see it, for the tests of several modules. It uses
+// none of the code that draws.
+import ./percent { Percent }
+
+// The red, green and blue of a colour.
+pub type Fill = [u8; 3]
+
+// Positions are in pixels, from the top left corner of a map's wells or of the legend's bar.
+pub data Disc { name: Text, reading: Percent, x: Int, y: Int, fill: Fill }
+pub data Panel { discs: List<Disc> }
+pub data Label { x: Int, reading: Percent }
+
+// `bar` has the colour of each pixel, from left to right.
+pub data Legend { bar: List<Fill>, labels: List<Label> }
+pub data Picture { panels: List<Panel>, legend: Legend }
+
+fn between(text: Str, start: Str, end: Str) -> Text {
+  (_, some(rest)) = text.cut_text(start) else panic("the picture has {start}")
+  (inside, some(_)) = rest.cut_text(end) else panic("{start} is followed by {end}")
+  inside
+}
+
+// Returns each element of this kind, from its first attribute on.
+fn elements(svg: Str, tag: Str) -> List<Text> {
+  svg.split_text("<{tag} ").list()[1..].map(rest => " {rest}")
+}
+
+fn int_of(text: Str) -> Int { text.to_int() else panic("{text} is a whole number") }
+fn percent_of(text: Str) -> Percent { Percent.read(text) else panic("{text} is a percentage") }
+fn number(element: Str, attribute: Str) -> Int { int_of(between(element, " {attribute}='", "'")) }
+
+fn fill_of(element: Str) -> Fill {
+  packed = between(element, " fill='#", "'").parse_digits(16) else panic("a fill is in hex")
+  [_, red, green, blue] = u32(packed).be_bytes()
+  [red, green, blue]
+}
+
+fn read_disc(circle: Str) -> Disc {
+  (name, some(reading)) = between(circle, "<title>", "%<").cut(' ') else panic("a well has a title")
+  Disc {
+    name,
+    reading: percent_of(reading),
+    x: number(circle, "cx"),
+    y: number(circle, "cy"),
+    fill: fill_of(circle),
+  }
+}
+
+fn read_panel(svg: Str) -> Panel { Panel { discs: elements(svg, "circle").map(read_disc) } }
+
+fn read_legend(svg: Str) -> Legend {
+  var bar = List<Fill>()
+  for swatch in elements(svg, "rect").sorted_by(rect => number(rect, "x")) {
+    if number(swatch, "x") != bar.size { panic("the swatches neither overlap nor leave a gap") }
+    bar.grow_by(number(swatch, "width"), fill_of(swatch))
+  }
+
+  var labels = List<Label>()
+  for text in elements(svg, "text").map(rest => between(rest, " ", "</text>")) {
+    if Percent.read(between("{text}%", ">", "%")) is some(reading) {
+      labels.push(Label {
+        x: if text.starts_with("x=") { number(" {text}", "x") } else { 0 },
+        reading,
+      })
+    }
+  }
+
+  Legend { bar, labels: labels.sorted_by(label => label.x) }
+}
+
+pub fn read(svg: Str) -> Picture {
+  (maps, some(legend)) = svg.cut_text("<g shape-rendering='crispEdges'>") else {
+    panic("the picture has a legend")
+  }
+
+  Picture {
+    panels: maps.split_text("<g transform='translate(").list()[1..4].map(read_panel),
+    legend: read_legend(legend),
+  }
+}
+
+// Returns the colour that's found by looking a reading up between the bar's outer labels.
+pub fn Legend.color_at(self, reading: Percent) -> Fill {
+  [low, .., high] = @labels else panic("both ends of the bar are labelled")
+  x = low.x + (high.x - low.x) * (reading - low.reading).units / (high.reading - low.reading).units
+  @bar[x.clamp(0, @bar.size - 1)]  // The last label is at the last pixel's far side.
+}
+
+pub fn is_no_lighter(fill: Fill, than: Fill) -> Bool {
+  fill[0] <= than[0] and fill[1] <= than[1] and fill[2] <= than[2]
+}
