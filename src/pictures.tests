@@ -7,7 +7,8 @@ pub type Fill = [u8; 3]
 
 // Positions are in pixels, from the top left corner of a map's wells or of the legend's bar.
 pub data Disc { name: Text, reading: Percent, x: Int, y: Int, fill: Fill }
-pub data Panel { discs: List<Disc> }
+pub data Tile { x: Int, y: Int, side: Int, fill: Fill }
+pub data Panel { width: Int, height: Int, discs: List<Disc>, tiles: List<Tile> }
 pub data Label { x: Int, reading: Percent }
 
 // `bar` has the colour of each pixel, from left to right.
@@ -46,7 +47,34 @@ fn read_disc(circle: Str) -> Disc {
   }
 }
 
-fn read_panel(svg: Str) -> Panel { Panel { discs: elements(svg, "circle").map(read_disc) } }
+// Each of the background's paths has runs of tiles, and M3 7h2v1h-2z is a run of two.
+fn read_tiles(background: Str) -> List<Tile> {
+  side = int_of(between(background, "(", ")"))
+  var tiles = List<Tile>()
+  for path in elements(background, "path") {
+    fill = fill_of(path)
+    for run in between(path, " d='M", "'").split('M') {
+      (x, y) = (int_of(between("M{run}", "M", " ")), int_of(between(run, " ", "h")))
+      length = int_of(between(run, "h", "v"))
+      if run != "{x} {y}h{length}v1h-{length}z" { panic("{run} is a row of tiles") }
+      for column in x..x + length {
+        tiles.push(Tile { x: column * side, y: y * side, side, fill })
+      }
+    }
+  }
+
+  tiles
+}
+
+fn read_panel(svg: Str) -> Panel {
+  [frame] = elements(svg, "rect") else panic("a map has one frame")
+  Panel {
+    width: number(frame, "width"),
+    height: number(frame, "height"),
+    discs: elements(svg, "circle").map(read_disc),
+    tiles: read_tiles(between(svg, "<g transform='scale", "</g>")),
+  }
+}
 
 fn read_legend(svg: Str) -> Legend {
   var bar = List<Fill>()

@@ -1,4 +1,4 @@
-import ./pictures { Picture }
+import ./pictures { Panel, Picture }
 import ./samples { layout_of }
 import ./simulation { Strength }
 
@@ -101,6 +101,44 @@ test "every well has the colour that the legend gives for its reading" (drawing:
     for disc in panel.discs {
       expect low.reading <= disc.reading <= high.reading
       expect disc.fill == picture.legend.color_at(disc.reading)
+    }
+  }
+}
+
+test "the background covers each map, with no gap or overlap" (drawing: Drawing) {
+  for panel in drawing.picture().panels {
+    expect panel.tiles.all(tile => 0 <= tile.x < panel.width and 0 <= tile.y < panel.height)
+    expect Set.of(panel.tiles.map(tile => (tile.x, tile.y))).size == panel.tiles.size
+    expect panel.tiles.sum(tile => tile.side * tile.side) == panel.width * panel.height
+  }
+}
+
+// The reading at a point is a mean of the wells', each of which counts for less with distance, and
+// for nothing from one pitch away. Points beyond the outermost wells are moved in to them.
+fn model_blend(panel: Panel, x: Int, y: Int) -> F64 {
+  [first, second, .., last] = panel.discs else panic("a layout needs at least four wells")
+  pitch = second.x - first.x
+  (inside_x, inside_y) = (x.clamp(first.x, last.x), y.clamp(first.y, last.y))
+  var total = 0
+  for disc in panel.discs {
+    across = max(pitch - (inside_x - disc.x).abs(), 0)
+    down = max(pitch - (inside_y - disc.y).abs(), 0)
+    total += across * down * disc.reading.units
+  }
+
+  F64(total) / F64(pitch * pitch)
+}
+
+test "the background has the legend's colour for the reading between the wells" (drawing: Drawing) {
+  picture = drawing.picture()
+  for panel in picture.panels {
+    for tile in panel.tiles {
+      // A blend may be rounded either way, to a whole number of hundredths.
+      hundredths = model_blend(panel, tile.x + tile.side / 2, tile.y + tile.side / 2)
+      expect [hundredths.floor(), hundredths.ceil()].any(rounded => {
+        units = rounded.to_int() else panic("a blend is finite")
+        tile.fill == picture.legend.color_at(Percent.units(units))
+      })
     }
   }
 }
