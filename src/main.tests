@@ -1,5 +1,7 @@
 // These tests run the real main on a simulated machine.
-import server/scenarios { CommandResult, read_file, run_command }
+import server/scenarios { CommandResult, read_file, run_command, write_file }
+import ./pictures
+import ./samples { layout_of }
 
 fn with_tool(scene: fn()) { scenarios.run(main, autostart: false, scene) }
 
@@ -92,6 +94,19 @@ test "a refused layout saves nothing" with scenarios {
   })
 }
 
+test "a picture replaces any file of its name, and a refusal leaves that file alone"
+    with scenarios {
+  with_tool(() => {
+    earlier = "an earlier picture\n".repeat(10_000)
+    write_file("maps.svg", earlier)
+    expect run_command("{rim_loss} --tolerance 8 --controls I1 --out maps.svg").exit_code == 2
+    expect read_file("maps.svg") == earlier
+
+    expect run_command("{rim_loss} --tolerance 8 --out maps.svg").exit_code == 0
+    expect read_file("maps.svg") == run_command("{rim_loss} --tolerance 8 --out -").stdout
+  })
+}
+
 test "a picture that can't be saved isn't mistaken for a verdict" with scenarios {
   with_tool(() => {
     run = run_command("{rim_loss} --tolerance 8 --out nowhere/maps.svg")
@@ -116,5 +131,36 @@ test "--show draws any plate that was simulated, and no other" with scenarios {
     expect run_command("{command} --out - --show 4")
       == refusal("--show is above --plates (see --help)")
     expect run_command("{command} --show 3") == refusal("--show needs --out (see --help)")
+  })
+}
+
+test "--show draws that plate's readings, and without it the worst plate is drawn" with scenarios {
+  with_tool(() => {
+    experiment = Experiment {
+      layout: layout_of("24", "A1,B6,D2"),
+      drift: 10,
+      edge_loss: 3,
+      seed: 2,
+    }
+
+    plates = List.filled_by(20, done => experiment.simulate(done + 1))
+    largest = plates.map(
+      maps => maps.corrected.map(reading => (reading - 100).abs()).max()
+        else panic("a plate has wells")
+    )
+    worst = 1 + (largest.find_max_by(residual => residual.units) else panic("there are plates"))
+    expect 1 < worst < 20  // Otherwise the first or the last would do for the worst.
+
+    command = "{drifting} --controls A1,B6,D2 --seed 2 --out -"
+    for number in 1..=20 {
+      svg = run_command("{command} --show {number}").stdout
+      maps = plates[number - 1]
+      expect pictures.read(svg).panels.map(panel => panel.readings())
+        == [maps.raw, maps.fitted, maps.corrected]
+      expect svg.contains(">Plate {number}, the worst, has") == (number == worst)
+      expect svg.contains(">Plate {number} has") == (number != worst)
+    }
+
+    expect run_command(command) == run_command("{command} --show {worst}")
   })
 }

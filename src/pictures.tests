@@ -8,7 +8,17 @@ pub type Fill = [u8; 3]
 // Positions are in pixels, from the top left corner of a map's wells or of the legend's bar.
 pub data Disc { name: Text, reading: Percent, x: Int, y: Int, fill: Fill }
 pub data Tile { x: Int, y: Int, side: Int, fill: Fill }
-pub data Panel { width: Int, height: Int, discs: List<Disc>, tiles: List<Tile> }
+
+// `boxed` and `crossed` are the names of the wells that have those marks.
+pub data Panel {
+  width: Int,
+  height: Int,
+  discs: List<Disc>,
+  tiles: List<Tile>,
+  boxed: List<Text>,
+  crossed: List<Text>,
+}
+
 pub data Label { x: Int, reading: Percent }
 
 // `bar` has the colour of each pixel, from left to right.
@@ -66,13 +76,30 @@ fn read_tiles(background: Str) -> List<Tile> {
   tiles
 }
 
+// Returns the well that's nearest to the start of each mark in this colour.
+fn marked(svg: Str, color: Str, discs: [Disc]) -> List<Text> {
+  path = elements(svg, "path")
+      .first_where(rest => between(rest, " ", "/>").contains("stroke='{color}'"))
+    else panic("a map has a path for each kind of mark")
+  between(path, " d='", "'").split('M').list()[1..].map(mark => {
+    x = int_of(between("M{mark}", "M", " "))
+    y = int_of(between(mark.replace("l", "h"), " ", "h"))
+    nearest =
+      discs.min_by(disc => (disc.x - x).abs() + (disc.y - y).abs()) else panic("a map has wells")
+    copy nearest.name
+  })
+}
+
 fn read_panel(svg: Str) -> Panel {
+  discs = elements(svg, "circle").map(read_disc)
   [frame] = elements(svg, "rect") else panic("a map has one frame")
   Panel {
     width: number(frame, "width"),
     height: number(frame, "height"),
-    discs: elements(svg, "circle").map(read_disc),
+    discs,
     tiles: read_tiles(between(svg, "<g transform='scale", "</g>")),
+    boxed: marked(svg, "#111", discs),
+    crossed: marked(svg, "#d7191c", discs),
   }
 }
 
@@ -106,6 +133,8 @@ pub fn read(svg: Str) -> Picture {
     legend: read_legend(legend),
   }
 }
+
+pub fn Panel.readings(self) -> List<Percent> { @discs.map(disc => disc.reading) }
 
 // Returns the colour that's found by looking a reading up between the bar's outer labels.
 pub fn Legend.color_at(self, reading: Percent) -> Fill {

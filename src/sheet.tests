@@ -1,3 +1,4 @@
+import ./names
 import ./pictures { Panel, Picture }
 import ./samples { layout_of }
 import ./simulation { Strength }
@@ -141,4 +142,21 @@ test "the background has the legend's colour for the reading between the wells" 
       })
     }
   }
+}
+
+test "the plate that's asked for is drawn, with its own misses" (drawing: Drawing) {
+  experiment = drawing.experiment()
+  number = each(1..=3)
+  svg = draw(experiment, surveys.run(experiment, 3, drawing.tolerance), number)
+  [raw, fitted, corrected] = pictures.read(svg).panels else panic("there are three maps")
+  expect Maps { raw: raw.readings(), fitted: fitted.readings(), corrected: corrected.readings() }
+    == experiment.simulate(number)
+
+  beyond = corrected.discs.filter(disc => (disc.reading - 100).abs() > drawing.tolerance)
+  expect corrected.crossed == beyond.map(disc => disc.name)
+  expect raw.crossed.is_empty() and fitted.crossed.is_empty()
+  expect svg.contains(" has {beyond.size} well")
+
+  controls = experiment.layout.controls.map(well => names.well_name(well))
+  for panel in [raw, fitted, corrected] { expect panel.boxed == controls }
 }
