@@ -16,7 +16,7 @@
 7. The same options give the same plates, verdict and picture.
 
 ## Other rules
-- Drift's peaks are about three plate lengths apart, so most plates see only part of the range that `--drift` allows.
+- Drift's peaks are about three plate lengths apart, where a length is the longer side. More exactly, the noise's grid is three lengths, which gives a peak every 2.7 along a row or a column. So most plates see only part of the range that `--drift` allows.
 - Every edge well, corners included, loses the same share of its drifted reading, on every plate.
 - A plate's readings depend on the seed, its number, its size and the effects, and not on the controls, so layouts are compared on the same plates.
 - A residual that equals the tolerance passes.

@@ -48,6 +48,28 @@ test "the same options give the same result, and another seed gives another" wit
   })
 }
 
+// These figures were recorded from the program, and those at 5% are in README.md. If they change, a
+// verdict that someone has relied on can no longer be repeated.
+test "the README's example gives its recorded figures" with scenarios {
+  with_tool(() => {
+    example = "--plate 96 --controls B3,B10,G3,G10 --drift 5 --edge 2"
+    figures = """
+      8x12 plate, 4 controls, drift up to ±5.00%, edge loss 2.00%, seed 1
+      Worst error before correction    -6.89% in G1 of plate 101
+      Worst residual, edge wells       -4.56% in H12 of plate 870
+      Worst residual, inner wells      -1.51% in G11 of plate 990
+
+      """
+
+    pass = "PASS: every residual on 1,000 plates stayed within ±5.00%"
+    expect run_command("{example} --tolerance 5") == CommandResult { stdout: "{pass}\n{figures}" }
+
+    failure = "FAIL: 9 of 1,000 plates had a residual beyond ±4.30%"
+    expect run_command("{example} --tolerance 4.3")
+      == CommandResult { exit_code: 1, stdout: "{failure}\n{figures}" }
+  })
+}
+
 test "controls in one line are refused, however many plates would follow" with scenarios {
   with_tool(() => {
     expect run_command("{drifting} --controls A1,B2,D4 --plates 1000000000000")

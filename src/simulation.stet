@@ -14,8 +14,9 @@ pub data Experiment { layout: Layout, drift: Strength, edge_loss: Strength, seed
 // Each list has a value for every well, in the order of their indexes.
 pub data Maps { raw: List<Percent>, fitted: List<Percent>, corrected: List<Percent> }
 
-// The distance between the drift's peaks, in plate lengths. At this scale a plate usually sees a
-// slope with some curve to it, and sometimes the top of a hill or the floor of a valley.
+// The spacing of the noise's grid in plate lengths, which is about the distance between the drift's
+// peaks. At this scale a plate usually sees a slope with some curve to it, and sometimes the top of
+// a hill or the floor of a valley.
 const drift_wavelength = 3.0
 
 // Returns a smooth pattern from -1 to 1 over the wells, which the seed and the plate's number

@@ -59,6 +59,36 @@ test "every well drifts both ways, along rows and down columns" {
   }
 }
 
+// Returns the mean distance from one peak of the drift to the next, in plate lengths. A plate
+// seldom has two, so this counts how often a well on the longer side is higher than both its
+// neighbours.
+fn peak_spacing(size: Str, plate_count: Int) -> F64 {
+  layout = layout_of(size, "A1:B2")
+  plate = layout.plate
+  (length, step) = if plate.rows > plate.columns {
+    (plate.rows, plate.columns)
+  } else {
+    (plate.columns, 1)
+  }
+
+  var peaks = 0
+  for number in 1..=plate_count {
+    readings = Experiment { layout, drift: 10, edge_loss: 0, seed: 1 }.readings(number)
+    for at in 1..length - 1 {
+      if readings[at * step] > max(readings[(at - 1) * step], readings[(at + 1) * step]) {
+        peaks += 1
+      }
+    }
+  }
+
+  F64(plate_count * (length - 2)) / F64(peaks) / F64(length)
+}
+
+// Chance moves the mean of this many plates by about 0.03.
+test "drift has a peak every 2.7 plate lengths, whatever the plate's size and shape" {
+  expect peak_spacing(each("24", "96", "12x8", "2x48", "48x2"), 20_000).is_near(2.72, 0.1)
+}
+
 test "the seed and the number decide a plate, and the controls don't" (seed: u32) {
   readings = experiment(corners, 10, 5, seed).readings(1)
   expect experiment("B2:C4", 10, 5, seed).readings(1) == readings
