@@ -42,3 +42,13 @@ pub fn fit(layout: Layout, readings: [F64]) -> Plane {
 
   Plane { at_first_well: mean - per_row * mean_row - per_column * mean_column, per_row, per_column }
 }
+
+// The fit can't flatter a layout by looking at the wells that it's meant to predict.
+pub proof fn only_the_controls_are_fitted(layout: Layout, some_readings: [F64], others: [F64]) {
+  require some_readings.size == layout.plate.well_count(), others.size == some_readings.size
+  require every well in layout.controls {
+    identical(some_readings[layout.plate.index_of(well)], others[layout.plate.index_of(well)])
+  }
+
+  claim identical(fit(layout, some_readings), fit(layout, others))
+}

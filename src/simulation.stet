@@ -58,3 +58,14 @@ pub fn Experiment.simulate(self, number: Int) -> Maps {
     corrected: List.filled_by(raw.size, at => percent.nearest(raw[at] - fitted[at]) + true_signal),
   }
 }
+
+// Layouts are compared on the same plates.
+pub proof fn controls_never_change_a_reading(experiment: Experiment, layout: Layout, number: Int) {
+  require layout.plate == experiment.layout.plate
+
+  claim if experiment.readings(number) returns these {
+    if Experiment { ..experiment, layout }.readings(number) returns those {
+      identical(these, those)
+    }
+  }
+}
