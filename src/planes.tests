@@ -1,5 +1,5 @@
 import random
-import ./samples { layout_of }
+import ./samples { AnyLayout, layout_of }
 
 test "four corners that fit no plane share the error equally" {
   plane = fit(layout_of("2x2", "A1:B2"), [0.0, 0.0, 0.0, 4.0])
@@ -57,4 +57,16 @@ test "controls that are barely out of line on a large plate still give the tilt"
   plane = fit(layout, layout.plate.wells().map(well => tilt.at(well)))
   far_corner = Well { row: 0, column: 701 }
   expect plane.at(far_corner).is_near(tilt.at(far_corner), 1e-6)
+}
+
+test "any layout on any shape of plate fits a tilt in every well" (
+  chosen: AnyLayout,
+  per_row: i8,
+  per_column: i8,
+) {
+  layout = chosen.layout()
+  wells = layout.plate.wells()
+  readings = wells.map(well => 100.0 + F64(well.row * per_row + well.column * per_column) / 70.0)
+  plane = fit(layout, readings)
+  for index, well in wells { expect plane.at(well).is_near(readings[index], 1e-8) }
 }

@@ -1,9 +1,34 @@
 // Layouts for the tests of several modules.
 import ./layouts { Layout }
 import ./names
-import ./plates { Plate }
+import ./plates { Plate, Well }
 
 pub fn layout_of(size: Str, controls: Str) -> Layout {
   plate = Plate.read(size) else panic("the test names a plate")
   layouts.from_blocks(plate, names.read_blocks(controls))
+}
+
+type SampleSide = Int where 2 <= it <= 24
+
+// A layout to generate. Each pair is a control's row and column, wrapped to fit the plate.
+pub data AnyLayout {
+  rows: SampleSide,
+  columns: SampleSide,
+  first: [(u8, u8); 3],
+  more: List<(u8, u8)>,
+}
+
+// Controls that fall in one line are joined by three corners, so that no input is wasted.
+pub fn AnyLayout.layout(self) -> Layout {
+  plate = Plate { rows: @rows, columns: @columns }
+  pairs = @first[..] + @more
+  wells = Set.of(pairs.map(((row, column)) => Well { row: row % @rows, column: column % @columns }))
+  Layout(plate, wells.keys()) catch _ {
+    corners = [
+      Well { row: 0, column: 0 },
+      Well { row: 0, column: @columns - 1 },
+      Well { row: @rows - 1, column: 0 },
+    ]
+    Layout(plate, wells.union(Set.of(corners)).keys())
+  }
 }

@@ -1,4 +1,4 @@
-import ./samples { layout_of }
+import ./samples { AnyLayout, layout_of }
 
 fn experiment(controls: Str, drift: Strength, edge_loss: Strength, seed: u64 = 1) -> Experiment {
   Experiment { layout: layout_of("96", controls), drift, edge_loss, seed }
@@ -36,6 +36,62 @@ test "inner controls leave the rim's loss uncorrected" {
 test "three controls are corrected exactly" (seed: u64, drift: Strength, edge_loss: Strength) {
   maps = experiment("A1,C7,H2", drift, edge_loss, seed).simulate(1)
   for index in [0, 30, 85] { expect maps.corrected[index] == 100 }
+}
+
+test "every plate of any shape loses the same share on its rim alone" (
+  chosen: AnyLayout,
+  drift: Strength,
+  edge_loss: Strength,
+  seed: u64,
+  number: u16,
+) {
+  sealed = Experiment { layout: chosen.layout(), drift, edge_loss: 0, seed }
+  open = Experiment { ..sealed, edge_loss }.readings(number)
+  for index, reading in sealed.readings(number) {
+    (row, column) = (index / chosen.columns, index % chosen.columns)
+    is_on_rim = [0, chosen.rows - 1].has(row) or [0, chosen.columns - 1].has(column)
+    lost = if is_on_rim { reading * F64(edge_loss.units) / 10_000.0 } else { 0.0 }
+    expect open[index].is_near(reading - lost, 1e-9)
+  }
+}
+
+// Each of these numbers is rounded by up to half a hundredth, which is all the slack that's
+// allowed.
+test "any layout's maps are a plane, the best one for its controls, and what that leaves" (
+  chosen: AnyLayout,
+  drift: Strength,
+  edge_loss: Strength,
+  seed: u64,
+) {
+  layout = chosen.layout()
+  maps = Experiment { layout, drift, edge_loss, seed }.simulate(1)
+  fitted = maps.fitted
+  for index, corrected in maps.corrected {
+    expect (corrected - (maps.raw[index] - fitted[index] + 100)).abs() <= 0.01
+
+    // On a plane, a step along a row or down a column is the same everywhere.
+    for (step, has_room) in [
+      (1, index % chosen.columns > 0),
+      (chosen.columns, index >= chosen.columns),
+    ] {
+      if has_room {
+        expect (fitted[index] - fitted[index - step] - (fitted[step] - fitted[0])).abs() <= 0.02
+      }
+    }
+  }
+
+  // No shift or tilt would fit the controls better, so their residuals have no mean and no tilt.
+  var total = 0, by_row = 0, by_column = 0
+  for well in layout.controls {
+    residual = (maps.corrected[well.row * chosen.columns + well.column] - 100).units
+    total += residual
+    by_row += residual * well.row
+    by_column += residual * well.column
+  }
+
+  expect 2 * total.abs() <= layout.controls.size
+  expect 2 * by_row.abs() <= layout.controls.sum(well => Int(well.row))
+  expect 2 * by_column.abs() <= layout.controls.sum(well => Int(well.column))
 }
 
 test "drift stays within its strength, and is smooth" (seed: u64, number: u16) {
