@@ -19,6 +19,15 @@ test "rows and columns are labelled" {
   expect svg.contains("x='320' y='-6' text-anchor='middle'>3<")
 }
 
+test "a large plate has two-letter rows, and a label on every fifth column" {
+  text = Html.join(labels(Plate { rows: 28, columns: 101 })).text()
+  expect text.contains("y='444' text-anchor='end'>AB<")
+  expect text.count("text-anchor='middle'") == 21
+  for column in 1..=101 by 5 {
+    expect text.contains("x='{16 * column - 8}' y='-6' text-anchor='middle'>{column}<")
+  }
+}
+
 test "controls are boxed, and misses are crossed" {
   svg = six_wells([Well { row: 1, column: 0 }])
   expect svg.contains("d='M2 2h124v124h-124zM258 2h124v124h-124zM130 130h124v124h-124z'")

@@ -11,6 +11,8 @@ pub data Tile { x: Int, y: Int, side: Int, fill: Fill }
 
 // `boxed` and `crossed` are the names of the wells that have those marks.
 pub data Panel {
+  left: Int,  // This and `top` are from the picture's corner.
+  top: Int,
   width: Int,
   height: Int,
   discs: List<Disc>,
@@ -22,8 +24,8 @@ pub data Panel {
 pub data Label { x: Int, reading: Percent }
 
 // `bar` has the colour of each pixel, from left to right.
-pub data Legend { bar: List<Fill>, labels: List<Label> }
-pub data Picture { panels: List<Panel>, legend: Legend }
+pub data Legend { top: Int, bar: List<Fill>, labels: List<Label> }
+pub data Picture { width: Int, height: Int, panels: List<Panel>, legend: Legend }
 
 fn between(text: Str, start: Str, end: Str) -> Text {
   (_, some(rest)) = text.cut_text(start) else panic("the picture has {start}")
@@ -59,7 +61,7 @@ fn read_disc(circle: Str) -> Disc {
 
 // Each of the background's paths has runs of tiles, and M3 7h2v1h-2z is a run of two.
 fn read_tiles(background: Str) -> List<Tile> {
-  side = int_of(between(background, "(", ")"))
+  side = int_of(between(background, "(", ")'"))
   var tiles = List<Tile>()
   for path in elements(background, "path") {
     fill = fill_of(path)
@@ -90,10 +92,18 @@ fn marked(svg: Str, color: Str, discs: [Disc]) -> List<Text> {
   })
 }
 
+// Reads the numbers that follow `translate(`.
+fn offset(group: Str) -> (Int, Int) {
+  (int_of(between("({group}", "(", " ")), int_of(between(group, " ", ")'")))
+}
+
 fn read_panel(svg: Str) -> Panel {
   discs = elements(svg, "circle").map(read_disc)
   [frame] = elements(svg, "rect") else panic("a map has one frame")
+  (left, top) = offset(svg)
   Panel {
+    left,
+    top,
     width: number(frame, "width"),
     height: number(frame, "height"),
     discs,
@@ -103,7 +113,7 @@ fn read_panel(svg: Str) -> Panel {
   }
 }
 
-fn read_legend(svg: Str) -> Legend {
+fn read_legend(svg: Str, top: Int) -> Legend {
   var bar = List<Fill>()
   for swatch in elements(svg, "rect").sorted_by(rect => number(rect, "x")) {
     if number(swatch, "x") != bar.size { panic("the swatches neither overlap nor leave a gap") }
@@ -120,17 +130,24 @@ fn read_legend(svg: Str) -> Legend {
     }
   }
 
-  Legend { bar, labels: labels.sorted_by(label => label.x) }
+  Legend { top, bar, labels: labels.sorted_by(label => label.x) }
 }
 
 pub fn read(svg: Str) -> Picture {
-  (maps, some(legend)) = svg.cut_text("<g shape-rendering='crispEdges'>") else {
-    panic("the picture has a legend")
+  if ["fill-opacity", " opacity", "filter", "style"].any(word => svg.contains(word)) {
+    panic("a fill is the colour that's seen")
+  }
+
+  [top, raw, fitted, corrected, legend, ..] = svg.split_text("<g transform='translate(")
+      .list() else {
+    panic("the picture has three maps and a legend")
   }
 
   Picture {
-    panels: maps.split_text("<g transform='translate(").list()[1..4].map(read_panel),
-    legend: read_legend(legend),
+    width: number(top, "width"),
+    height: number(top, "height"),
+    panels: [read_panel(raw), read_panel(fitted), read_panel(corrected)],
+    legend: read_legend(legend, offset(legend).1),
   }
 }
 

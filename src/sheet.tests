@@ -160,3 +160,37 @@ test "the plate that's asked for is drawn, with its own misses" (drawing: Drawin
   controls = experiment.layout.controls.map(well => names.well_name(well))
   for panel in [raw, fitted, corrected] { expect panel.boxed == controls }
 }
+
+test "the maps and the legend are all in view, and none hides another" (drawing: Drawing) {
+  picture = drawing.picture()
+  var used_width = 0
+  for panel in picture.panels {
+    expect panel.left > used_width
+      and 0 < panel.top
+      and panel.top + panel.height < picture.legend.top
+    used_width = panel.left + panel.width
+  }
+
+  expect used_width < picture.width
+  expect picture.legend.top + 36 < picture.height  // Its labels are this far down.
+}
+
+table Heading | tolerance: Strength | color: Str | verdict: Str {
+  pass        | 8                   | "#1a7f37"  | "PASS: every residual on 2 plates stayed within ±8.00%"
+  failure     | 5                   | "#b3141a"  | "FAIL: 2 of 2 plates had a residual beyond ±5.00%"
+}
+
+test "the picture states its verdict, its conditions and what its marks mean" {
+  heading = each(Heading.all)
+  experiment = Experiment { layout: layout_of("12", "A1,A4,C1"), drift: 0, edge_loss: 8, seed: 7 }
+  svg = draw(experiment, surveys.run(experiment, 2, heading.tolerance), 1)
+  expect svg.contains("<title>{heading.verdict}<")
+  expect svg.contains("fill='{heading.color}'>{heading.verdict}<")
+  expect svg.contains(">3x4 plate, 3 controls, drift up to ±0.00%, edge loss 8.00%, seed 7<")
+
+  [.., control, miss] =
+    svg.split_text("<g transform='translate(").list() else panic("there's a key")
+  expect control.contains("stroke='#111'") and control.contains(">control<")
+  expect miss.contains("stroke='#d7191c'")
+    and miss.contains(">residual beyond ±{heading.tolerance}%<")
+}
