@@ -36,6 +36,22 @@ test "a layout that goes beyond the tolerance fails" with scenarios {
   })
 }
 
+test "a plate with no inner wells has no line for them" with scenarios {
+  with_tool(() => {
+    options = "--drift 0 --edge 8 --tolerance 0 --plates 1 --seed 9"
+    report = """
+      PASS: every residual on 1 plate stayed within ±0.00%
+      2x3 plate, 3 controls, drift up to ±0.00%, edge loss 8.00%, seed 9
+      Worst error before correction    -8.00% in A1 of plate 1
+      Worst residual, edge wells        0.00% in A1 of plate 1
+
+      """
+
+    expect run_command("--plate 6 --controls A1,A3,B2 {options}")
+      == CommandResult { stdout: report }
+  })
+}
+
 const drifting = "--plate 24 --drift 10 --edge 3 --tolerance 5 --plates 20"
 
 test "the same options give the same result, and another seed gives another" with scenarios {
@@ -91,6 +107,7 @@ table BadOption      | option: Str      | message: Str {
   negative_edge      | "--edge -1"      | "--edge must be 0 to 100"
   not_a_number       | "--edge nan"     | "--edge has to be a number with at most 2 decimal places"
   negative_tolerance | "--tolerance -1" | "--tolerance: can't be negative"
+  plate_zero         | "--show 0"       | "--show must be at least 1"
   no_plates          | "--plates 0"     | "--plates must be at least 1"
 }
 

@@ -2,6 +2,11 @@ expect Plate.read("8x12") == Plate { rows: 8, columns: 12 }
 expect Plate.read("96") == Plate { rows: 8, columns: 12 }
 expect Plate.read("1536") == Plate { rows: 32, columns: 48 }
 
+test "every standard plate has its rows and columns" {
+  sizes = [6, 12, 24, 48, 96, 384, 1536, 3456].filter_map(wells => Plate.read("{wells}"))
+  expect sizes.map(plate => "{plate}").join(" ") == "2x3 3x4 4x6 6x8 8x12 16x24 32x48 48x72"
+}
+
 test "a size that's no plate's is refused" {
   text = each("", "x", "8x", "x12", "0x12", "8x0", "-8x12", "8x12x2", "97", "99999999x99999999")
   expect Plate.read(text) is none

@@ -151,3 +151,10 @@ test "the seed and the number decide a plate, and the controls don't" (seed: u32
   expect experiment(corners, 10, 5, seed).readings(2) != readings
   expect experiment(corners, 10, 5, u64(seed) + 1).readings(1) != readings
 }
+
+test "every bit of the seed counts" {
+  readings = experiment(corners, 10, 5, 0).readings(1)
+  for bit in 0..64 {
+    expect experiment(corners, 10, 5, u64(1) << bit).readings(1) != readings
+  }
+}
