@@ -30,7 +30,7 @@ fn worst_line(label: Str, found: Worst?) -> Text {
   "{label.pad_end(30)}{signed(worst.error).pad_start(9)} in {place}\n"
 }
 
-pub fn summary(experiment: Experiment, survey: Survey) -> Text {
+pub fn summary(experiment: Experiment, survey: Survey) -> Text uses nothing {
   "{verdict(survey)}\n{conditions(experiment)}\n"
     + worst_line("Worst error before correction", survey.worst_raw)
     + worst_line("Worst residual, edge wells", survey.worst_edge)

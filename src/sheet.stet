@@ -62,7 +62,7 @@ fn legend(scale: Scale, tolerance: Tolerance) -> Html {
 }
 
 // Returns an SVG file that shows the plate with this number.
-pub fn draw(experiment: Experiment, survey: Survey, plate_number: Int) -> Text {
+pub fn draw(experiment: Experiment, survey: Survey, plate_number: Int) -> Text uses nothing {
   layout = experiment.layout
   maps = experiment.simulate(plate_number)
   scale = shared_scale(maps)

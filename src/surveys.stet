@@ -59,7 +59,8 @@ fn worse(so_far: Worst?, next: Worst) -> Worst {
   if so_far is some(worst) and worst.error.abs() >= next.error.abs() { worst } else { next }
 }
 
-pub fn run(experiment: Experiment, plate_count: PlateCount, tolerance: Tolerance) -> Survey {
+pub fn run(experiment: Experiment, plate_count: PlateCount, tolerance: Tolerance) -> Survey
+    uses nothing {
   claim result.passed() == every done in 0..plate_count {
     all_within(experiment.simulate(done + 1).corrected, tolerance)
   }
