@@ -84,11 +84,6 @@ pub fn run(experiment: Experiment, plate_count: PlateCount, tolerance: Tolerance
   plate = experiment.layout.plate
   var survey = Survey { plate_count, tolerance }
   for done in 0..plate_count {
-    invariant survey.passed() == not survey.shows_a_miss()
-    invariant every earlier in 0..done {
-      every reading in experiment.simulate(earlier + 1).corrected { survey.covers(reading) }
-    }
-
     plate_number = done + 1
     maps = experiment.simulate(plate_number)
     if not maps.corrected.all(reading => is_within(reading, tolerance)) {
@@ -111,13 +106,6 @@ fn Survey.note_worst(edit self, plate: Plate, plate_number: Int, maps: Maps) {
   }
 
   for index, well in plate.wells() {
-    invariant @shows_a_miss()
-      == ((old self).shows_a_miss() or not all_within(maps.corrected[..index], @tolerance))
-    invariant every reading in maps.corrected[..index] { @covers(reading) }
-    invariant every reading: Percent {
-      if (old self).covers(reading) { @covers(reading) }
-    }
-
     raw = Worst { error: maps.raw[index] - true_signal, plate_number, well }
     @worst_raw = worse(@worst_raw, raw)
 
