@@ -30,6 +30,12 @@ expect_text out FAIL
 expect_exit 2 "$PROGRAM" --plate 96 --controls A1:H1 $effects
 expect_text err 'all in one line'
 
+# A picture is alone on standard output, even when that's named by its path.
+expect_exit 0 "$PROGRAM" --plate 96 --controls B3,B10,G3,G10 $effects --out maps.svg
+expect_exit 0 "$PROGRAM" --plate 96 --controls B3,B10,G3,G10 $effects --out /dev/stdout
+cmp maps.svg out
+expect_text err PASS
+
 # A plate far larger than any that's sold.
 expect_exit 1 "$PROGRAM" --plate 300x400 --controls A1:B2 $effects --plates 10 --out large.svg
 expect_text large.svg '<title>KN400 '
