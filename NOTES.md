@@ -23,4 +23,5 @@
 - A well that's named twice is one control. Names may be in either case, and A01 is A1. After row Z come AA, AB and so on.
 - The three maps share one colour scale, centred on 100% and reaching at least 1% each way. It's fitted to the plate that's drawn, so colours can't be compared between pictures.
 - The picture is saved whether the layout passes or fails, and replaces any file of that name. A refused layout saves nothing.
+- An `--out` that leads where standard output goes is the same as `-`. That covers /dev/stdout, a link to it, and the file that standard output is redirected to.
 - A plate may have up to 2^48 wells, the most that a list can hold. Memory runs out long before that, with exit code 102: drawing a million wells takes about 1 GB.

@@ -61,6 +61,17 @@ fn read_layout(plate: Plate, controls: Str) -> Layout {
   }
 }
 
+// A picture on standard output has to be alone there, whatever name leads to it.
+fn write_both(svg: Str, out: Path?, summary: Str) {
+  if out is some(path) and not io.is_same_file(path, "/dev/stdout") {
+    io.save_or_print(path, add => add(svg))
+    io.write_stdout(summary)
+  } else {
+    io.with_stdout(add => add(svg))
+    io.print_error(summary.trim_end())
+  }
+}
+
 fn run(options: Options) -> Outcome {
   // The survey is the one that was asked for, and it alone decides the outcome.
   claim before surveys.run(asked, plate_count, tolerance) {
@@ -86,15 +97,10 @@ fn run(options: Options) -> Outcome {
   }
 
   survey = surveys.run(experiment, options.plates, options.tolerance)
+  summary = report.summary(experiment, survey)
   if options.out is some(file) {
     svg = sheet.draw(experiment, survey, options.show else survey.worst().plate_number)
-    io.save_or_print(file.path(), add => add(svg))
-  }
-
-  // A picture on standard output has to be alone there.
-  summary = report.summary(experiment, survey)
-  if options.out is some(file) and file.file() is none {
-    io.print_error(summary.trim_end())
+    write_both(svg, file.path(), summary)
   } else {
     io.write_stdout(summary)
   }
