@@ -36,6 +36,9 @@ expect_exit 0 "$PROGRAM" --plate 96 --controls B3,B10,G3,G10 $effects --out /dev
 cmp maps.svg out
 expect_text err PASS
 
+# The verdict goes to standard error here, and that's on a full disk.
+expect_exit 3 sh -c '"$@" 2> /dev/full' sh "$PROGRAM" --plate 96 --controls A1:B2 $effects --out -
+
 # A plate far larger than any that's sold.
 expect_exit 1 "$PROGRAM" --plate 300x400 --controls A1:B2 $effects --plates 10 --out large.svg
 expect_text large.svg '<title>KN400 '
