@@ -1,6 +1,7 @@
 import cli
 import io
 import system
+import unix { Stderr }
 import ./layouts { Layout }
 import ./names
 import ./plates { Plate }
@@ -86,6 +87,19 @@ fn run(options: Options) -> Outcome {
   claim if succeeds {
     last surveys.run returned judged
       and result == if judged.passed() { Outcome.passed } else { Outcome.failed }
+  }
+
+  // There's no verdict until the report has been written, and the picture if one was asked for.
+  claim if succeeds {
+    any report.summary returned text {
+      io.write_stdout(text) returned _ or Stderr.write(text) returned :done
+    }
+  }
+
+  claim if succeeds and options.out is not none {
+    any sheet.draw returned text {
+      io.write_stdout(text) returned _ or io.save_or_print returned _
+    }
   }
 
   layout = read_layout(options.plate, options.controls.join(","))

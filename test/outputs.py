@@ -57,8 +57,34 @@ def picture_and_verdict_arrive_whole_and_apart(code):
         assert into_file(code, out) == (code, picture, verdict), out
 
 
+def full_disk():
+    return open("/dev/full", "wb")
+
+
+def closed_pipe():
+    reader, writer = os.pipe()
+    os.close(reader)
+    return open(writer, "wb")
+
+
+def lost_output_exits_with_3(code):
+    for broken in [full_disk, closed_pipe]:
+        # Standard output has the picture or the verdict, and standard error has whatever is left.
+        for out, uses_stderr in [("maps.svg", False), ("-", True), ("/dev/stdout", True)]:
+            with broken() as stream:
+                run = start(code, out, stream)
+            _, errors = run.communicate()
+            assert run.returncode == 3, (broken.__name__, out, run.returncode)
+            assert errors.startswith(b"platebias: the output was lost"), (broken.__name__, out)
+
+            with broken() as stream:
+                run = start(code, out, subprocess.DEVNULL, stream)
+            assert run.wait() == (3 if uses_stderr else code), (broken.__name__, out, run.returncode)
+
+
 os.symlink("/dev/stdout", "link-to-stdout")
 os.symlink("maps.svg", "link-to-maps")
 os.symlink("printed", "link-to-printed")
 for code in TOLERANCES:
     picture_and_verdict_arrive_whole_and_apart(code)
+    lost_output_exits_with_3(code)
