@@ -68,8 +68,8 @@ fn write_both(svg: Str, out: Path?, summary: Str) {
     io.save_or_print(path, add => add(svg))
     io.write_stdout(summary)
   } else {
-    io.with_stdout(add => add(svg))
-    io.print_error(summary.trim_end())
+    io.write_stdout(svg)
+    if Stderr.write(summary) is :failed(reason) { fail io.Error { path: "standard error", reason } }
   }
 }
 
