@@ -84,6 +84,20 @@ fn run(options: Options) -> Outcome {
       and tolerance == options.tolerance
   }
 
+  // Its layout is made of every block in every --controls, and a refusal is final.
+  claim every names.read_blocks(text) returned _ { text == options.controls.join(",") }
+  claim before layouts.from_blocks(_, blocks) {
+    last names.read_blocks returned named and blocks == named
+  }
+
+  claim before surveys.run(asked, _, _) {
+    last layouts.from_blocks returned made and asked.layout == made
+  }
+
+  claim if succeeds {
+    names.read_blocks never failed _ and layouts.from_blocks never failed _
+  }
+
   claim if succeeds {
     last surveys.run returned judged
       and result == if judged.passed() { Outcome.passed } else { Outcome.failed }
@@ -131,6 +145,13 @@ fn main() -> u8 {
   claim if run returned :passed { result == 0 }
   claim if run returned :failed { result == 1 }
   claim if run failed _ { result >= 2 }
+
+  // Once the options have been read, they're what is run, and only that run can give a verdict.
+  claim before run(given) {
+    last cli.read<Options> returned parsed and identical(given, parsed)
+  }
+
+  claim if result < 2 { run returned _ or cli.read<Options> failed _ }  // --help exits with 0.
 
   options = cli.read<Options>("platebias") catch e { return cli.report(e) }
   outcome = run(options) catch e {
