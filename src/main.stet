@@ -103,6 +103,18 @@ fn run(options: Options) -> Outcome {
       and result == if judged.passed() { Outcome.passed } else { Outcome.failed }
   }
 
+  // The report and the picture are of that survey, and the picture is of the plate asked for.
+  claim before report.summary(described, reported) {
+    last surveys.run(asked, _, _) returned judged and described == asked and reported == judged
+  }
+
+  claim before sheet.draw(drawn, reported, number) {
+    last surveys.run(asked, _, _) returned judged
+      and drawn == asked
+      and reported == judged
+      and number == (options.show else judged.worst().plate_number)
+  }
+
   // There's no verdict until the report has been written, and the picture if one was asked for.
   claim if succeeds {
     any report.summary returned text {
