@@ -146,6 +146,14 @@ test "a picture replaces any file of its name, and a refusal leaves that file al
   })
 }
 
+test "a kill, a power loss or a failing disk leaves the earlier picture or the whole new one"
+    with scenarios {
+  with_tool(() => {
+    write_file("maps.svg", "an earlier picture\n")
+    scenarios.check_all_or_nothing("{rim_loss} --tolerance 8 --out maps.svg")
+  })
+}
+
 test "a picture that can't be saved isn't mistaken for a verdict" with scenarios {
   with_tool(() => {
     run = run_command("{rim_loss} --tolerance 8 --out nowhere/maps.svg")
