@@ -1,4 +1,6 @@
 // These tests run the real main on a simulated machine.
+import codec
+import sha256
 import server/scenarios { CommandResult, read_file, run_command, write_file }
 import ./pictures
 import ./samples { layout_of }
@@ -83,6 +85,21 @@ test "the README's example gives its recorded figures" with scenarios {
     failure = "FAIL: 9 of 1,000 plates had a residual beyond ±4.30%"
     expect run_command("{example} --tolerance 4.3")
       == CommandResult { exit_code: 1, stdout: "{failure}\n{figures}" }
+  })
+}
+
+// The start of each picture's SHA-256, recorded before wells could be left unused.
+table Recorded | options: Str | digest: Str {
+  spread       | "--plate 96 --controls B3,B10,G3,G10 --drift 5 --edge 2 --tolerance 5" | "d16462b4d033ca67"
+  all_edge     | "--plate 6 --controls A1,A3,B2 --drift 10 --edge 30 --tolerance 1" | "0ddc8def72a0280d"
+  huddled      | "--plate 384 --controls A1:B2 --drift 5 --edge 5 --tolerance 20" | "89e5c8adb3351000"
+}
+
+test "with every well in use, a picture is byte for byte as it was recorded" with scenarios {
+  recorded = each(Recorded.all)
+  with_tool(() => {
+    svg = run_command("{recorded.options} --plates 20 --out -").stdout
+    expect codec.hex(sha256.sha256(svg))[..16] == recorded.digest
   })
 }
 
