@@ -1,6 +1,6 @@
 const square = Plate { rows: 2, columns: 2 }
 
-fn blended(readings: [Percent], tiles_per_well: Side) -> List<List<Percent>> {
+fn blended(readings: [Percent?], tiles_per_well: Side) -> List<List<Percent?>> {
   places = tile_places(2, tiles_per_well)
   places.map(down => places.map(across => reading_at(square, readings, down, across)))
 }
@@ -12,13 +12,31 @@ test "readings are blended both ways, and held beyond the outermost wells" {
 
 test "a well's centre has its own reading, and no blend overshoots" (hundredths: [u16; 4]) {
   readings = hundredths.map(units => Percent.units(units))
-  tiles = blended(readings, 3)
+  tiles = blended(readings.map(reading => some(reading)), 3)
+    .map(row => row.map(tile => tile else panic("every well has a reading")))
   expect [tiles[1][1], tiles[1][4], tiles[4][1], tiles[4][4]] == readings
   for row in tiles {
     for tile in row {
       expect readings.any(low => low <= tile) and readings.any(high => high >= tile)
     }
   }
+}
+
+test "a well with no reading has an empty square, and no part in its neighbours' blends" {
+  expect blended([80, 93, 106, none], 2) == [
+    [80, 83.25, 89.75, 93],
+    [86.5, 87.8, 91, 93],  // 91 is (3 * 80 + 9 * 93 + 106) / 13.
+    [99.5, 99, none, none],
+    [106, 106, none, none],
+  ]
+}
+
+test "the squares of wells with no reading are grey" {
+  paths = draw(square, [90, none, none, none], Scale { low: 90, high: 110 }, 1)
+  expect Html.join(paths).text().lines() == [
+    "<path fill='#fffbd6' d='M0 0h1v1h-1z'/>",
+    "<path fill='#c8c8c8' d='M1 0h1v1h-1zM0 1h2v1h-2z'/>",
+  ]
 }
 
 test "tiles of one shade are joined into runs" {

@@ -40,10 +40,21 @@ fn labels(plate: Plate) -> List<Html> {
   labels
 }
 
+// The dashes set an unused well apart even without colour. It's filled so that it can be pointed
+// at.
+fn unused_ring(x: Int, y: Int, pitch: Int, title: Str) -> Html {
+  """
+    <circle cx='{x}' cy='{y}' r='{pitch * 3 / 8}' fill='{palette.unused_color.text()}' stroke='#555'
+      stroke-opacity='1' stroke-dasharray='2 2'><title>{title}</title></circle>
+
+    """
+}
+
 // A viewer shows the title when the pointer is over the well.
-fn disc(well: Well, reading: Percent, scale: Scale, pitch: Int) -> Html {
+fn disc(well: Well, found: Percent?, scale: Scale, pitch: Int) -> Html {
   x = center(well.column, pitch)
   y = center(well.row, pitch)
+  reading = found else return unused_ring(x, y, pitch, "{names.well_name(well)} unused")
   fill = "{scale.color(reading)}"
   title = "{names.well_name(well)} {reading}%"
   "<circle cx='{x}' cy='{y}' r='{pitch * 3 / 8}' fill='{fill}'><title>{title}</title></circle>\n"
@@ -80,7 +91,7 @@ pub fn miss_marks(wells: [Well], pitch: Int) -> Html {
 }
 
 // `misses` are the wells to mark as beyond the tolerance.
-pub fn draw(layout: Layout, readings: [Percent], scale: Scale, misses: [Well]) -> Html {
+pub fn draw(layout: Layout, readings: [Percent?], scale: Scale, misses: [Well]) -> Html {
   require readings.size == layout.plate.well_count()
 
   plate = layout.plate

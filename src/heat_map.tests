@@ -13,6 +13,13 @@ test "each well is drawn in its place, in its reading's colour" {
   expect svg.contains("cx='320' cy='192' r='48' fill='#0d1745'><title>B3 110.00%<")
 }
 
+test "a well with no reading is a dashed grey ring, which says that it's unused" {
+  svg = draw(layout_of("6", "A1,A3,B2"), [90, none, 100, 100, 100, 110], scale, []).xml()
+  expect svg.count("<circle") == 6 and svg.count("stroke-dasharray") == 1
+  expect svg.contains("cx='192' cy='64' r='48' fill='#c8c8c8'")
+  expect svg.contains("stroke-dasharray='2 2'><title>A2 unused<")
+}
+
 test "rows and columns are labelled" {
   svg = six_wells([])
   expect svg.contains("y='196' text-anchor='end'>B<")

@@ -32,6 +32,9 @@ const ramp: List<Color> = List.filled_by(darkest + 1, shade => blend_stops(shade
 
 pub fn shade_color(shade: Shade) -> Color { ramp[shade] }
 
+// No shade is anywhere near grey, so an unused well can't be mistaken for a reading.
+pub const unused_color = Color { red: 0xc8, green: 0xc8, blue: 0xc8 }
+
 proof fn the_ramp_darkens(from: Shade, to: Shade) {
   require from <= to
 

@@ -28,3 +28,12 @@ test "a scale uses every shade" {
 test "a higher reading is never lighter" (any_scale: Scale, a: Percent, b: Percent) {
   expect luminance(any_scale.color(max(a, b))) <= luminance(any_scale.color(min(a, b)))
 }
+
+fn spread(color: Color) -> Int {
+  max(color.red, max(color.green, color.blue)) - min(color.red, min(color.green, color.blue))
+}
+
+test "an unused well is grey, and no shade is close to grey" {
+  expect spread(unused_color) == 0
+  expect ramp.all(color => spread(color) >= 30)
+}

@@ -31,6 +31,8 @@ fn misses(plate: Plate, corrected: [Percent], tolerance: Tolerance) -> List<Well
   plate.wells().filter(well => not surveys.is_within(corrected[plate.index_of(well)], tolerance))
 }
 
+fn present(readings: [Percent]) -> List<Percent?> { readings.map(reading => some(reading)) }
+
 fn panel(left: Int, heading: Str, map: Html) -> Html {
   """
     <g transform='translate({left} {maps_top})'>
@@ -70,9 +72,13 @@ pub fn draw(experiment: Experiment, survey: Survey, plate_number: Int) -> Text u
 
   stride = max(heat_map.width(layout.plate), min_panel_width) + margin
   panels = [
-    panel(margin, "Raw", heat_map.draw(layout, maps.raw, scale, [])),
-    panel(margin + stride, "Fitted plane", heat_map.draw(layout, maps.fitted, scale, [])),
-    panel(margin + 2 * stride, "Corrected", heat_map.draw(layout, maps.corrected, scale, missed)),
+    panel(margin, "Raw", heat_map.draw(layout, present(maps.raw), scale, [])),
+    panel(margin + stride, "Fitted plane", heat_map.draw(layout, present(maps.fitted), scale, [])),
+    panel(
+      margin + 2 * stride,
+      "Corrected",
+      heat_map.draw(layout, present(maps.corrected), scale, missed),
+    ),
   ]
 
   width = margin + 3 * stride
