@@ -3,11 +3,17 @@
 import ./names { Block }
 import ./plates { Plate, Well }
 
-pub type Layout { pub readonly plate: Plate, pub readonly controls: List<Well> }
+pub type Layout {
+  pub readonly plate: Plate,
+  pub readonly controls: List<Well>,
+  pub readonly unused: Set<Well> = Set(),  // These wells have no reading.
+}
   claim every control in @controls { @plate.has(control) }
   claim not all_in_line(@controls)
+  claim every well in @unused { @plate.has(well) }
+  claim every control in @controls { not @unused.has(control) }
 
-pub type Refusal = off_plate(Well) | in_one_line
+pub type Refusal = off_plate(Well) | in_one_line | unused_off_plate(Well) | unused_control(Well)
 
 // Twice the signed area of a triangle, which is 0 exactly when its corners are in one line.
 spec fn area(a: Well, b: Well, c: Well) -> Int {
@@ -113,6 +119,39 @@ spec fn names_a_triangle(blocks: [Block]) -> Bool {
   }
 }
 
+// Test this before listing the blocks' wells, since a mistyped corner could be very far away.
+fn stray_corner(plate: Plate, blocks: [Block]) -> Well? {
+  blocks.first_where(block => not plate.has(block.bottom_right))?.bottom_right
+}
+
+fn wells_in(blocks: [Block]) -> Set<Well> {
+  claim every well: Well { result.has(well) == is_named(well, blocks) }
+
+  var wells = Set<Well>()
+  for at, block in blocks {
+    invariant every well: Well { wells.has(well) == is_named(well, blocks[..at]) }
+
+    for row in block.top_left.row..=block.bottom_right.row {
+      invariant every well: Well {
+        wells.has(well) == (is_named(well, blocks[..at]) or (is_in(well, block) and well.row < row))
+      }
+
+      for column in block.top_left.column..=block.bottom_right.column {
+        invariant every well: Well {
+          wells.has(well)
+            == (is_named(well, blocks[..at])
+              or (is_in(well, block)
+                and (well.row < row or (well.row == row and well.column < column))))
+        }
+
+        wells.add(Well { row, column })
+      }
+    }
+  }
+
+  wells
+}
+
 // A well that's in several blocks is one control, and the order of the blocks doesn't matter.
 pub fn from_blocks(plate: Plate, blocks: [Block]) -> Layout {
   claim if succeeds { result.plate == plate }
@@ -128,32 +167,22 @@ pub fn from_blocks(plate: Plate, blocks: [Block]) -> Layout {
     succeeds
   }
 
-  var controls = Set<Well>()
-  for at, block in blocks {
-    invariant every well: Well { controls.has(well) == is_named(well, blocks[..at]) }
+  if stray_corner(plate, blocks) is some(corner) { fail Refusal.off_plate(corner) }
+  controls = wells_in(blocks)
+  Layout(plate, controls.keys().sorted_by(well => (well.row, well.column)))
+}
 
-    // This is tested before the block is listed, since a mistyped corner could be very far away.
-    if not plate.has(block.bottom_right) { fail Refusal.off_plate(block.bottom_right) }
-    for row in block.top_left.row..=block.bottom_right.row {
-      invariant every well: Well {
-        controls.has(well)
-          == (is_named(well, blocks[..at]) or (is_in(well, block) and well.row < row))
-      }
+// Returns the same controls, with these wells unused and every other in use.
+pub fn Layout.with_unused(self, blocks: [Block]) -> Layout {
+  if stray_corner(@plate, blocks) is some(corner) { fail Refusal.unused_off_plate(corner) }
 
-      for column in block.top_left.column..=block.bottom_right.column {
-        invariant every well: Well {
-          controls.has(well)
-            == (is_named(well, blocks[..at])
-              or (is_in(well, block)
-                and (well.row < row or (well.row == row and well.column < column))))
-        }
-
-        controls.add(Well { row, column })
-      }
-    }
+  unused = wells_in(blocks)
+  clashes = @controls.filter(control => unused.has(control))
+  if clashes.min_by(well => (well.row, well.column)) is some(first) {
+    fail Refusal.unused_control(first)
   }
 
-  Layout(plate, controls.keys().sorted_by(well => (well.row, well.column)))
+  Layout { plate: @plate, controls: @controls, unused }
 }
 
 // Whatever straight line is drawn, at any angle, a layout has a control off it. Otherwise the

@@ -25,6 +25,37 @@ test "a well that's named twice is one control" {
   expect controls.map(well => names.well_name(well)).join(" ") == "A1 A2 A3 B1"
 }
 
+fn unused_names(layout: Layout) -> Text {
+  layout.plate.wells().filter(well => layout.unused.has(well)).map(names.well_name).join(" ")
+}
+
+test "a well that's named twice is one unused well, and the controls stay" {
+  layout = layout_of("24", "B2,B5,C3", "a4:A1,A2,D3")
+  expect unused_names(layout) == "A1 A2 A3 A4 D3" and layout.unused.size == 5
+  expect layout.controls == layout_of("24", "B2,B5,C3").controls
+}
+
+test "the rim is every edge well, and may be named with others" {
+  expect unused_names(layout_of("4x5", "B2,B3,C2", "C4,rim,A1"))
+    == "A1 A2 A3 A4 A5 B1 B5 C1 C4 C5 D1 D2 D3 D4 D5"
+}
+
+test "an unused well off the plate is refused, ahead of one that's a control" {
+  expect layout_of("96", "A1:B2", "A1,I1,J1") fails Refusal.unused_off_plate(Well {
+    row: 8,
+    column: 0,
+  })
+
+  expect layout_of("96", "A1:B2", "H13") fails Refusal.unused_off_plate(Well { row: 7, column: 12 })
+  expect layout_of("96", "A1:B2", "A1:ZZZZZZ99999999999") fails Refusal.unused_off_plate(_)
+}
+
+test "of the controls that are unused, the first is refused, going row by row" {
+  expect layout_of("96", "H5,B2,C12,G11,D1", each("rim", "H5,D1,C12")) fails Refusal.unused_control(
+    Well { row: 2, column: 11 }
+  )
+}
+
 // Tries every direction that a line through two wells of a 3x4 plate can have.
 fn model_in_one_line(wells: [Well]) -> Bool {
   for per_row in -3..=3 {

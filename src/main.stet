@@ -57,6 +57,9 @@ fn read_layout(plate: Plate, controls: Str) -> Layout {
       reason: match refusal {
         :off_plate(well) => "the controls reach {names.well_name(well)}, off the {plate} plate"
         :in_one_line => "the controls are all in one line, so no plane can be fitted"
+        :unused_off_plate(well) =>
+          "the unused wells reach {names.well_name(well)}, off the {plate} plate"
+        :unused_control(well) => "{names.well_name(well)} is both a control and unused"
       },
     }
   }

@@ -1,5 +1,5 @@
 // Wells as a scientist writes them: A1, AF48, or A1:H1,D6 for several.
-import ./plates { Well }
+import ./plates { Plate, Well }
 
 const letter_count = 26
 
@@ -54,6 +54,34 @@ pub fn read_blocks(text: Str) -> List<Block> {
   var blocks = List<Block>()
   for part in text.split(',') {
     blocks.push(read_block(part.trim()) else fail Unreadable { part })
+  }
+
+  blocks
+}
+
+// The first and last rows, and the first and last columns.
+pub fn rim(plate: Plate) -> List<Block> {
+  first = Well { row: 0, column: 0 }
+  last = Well { row: plate.rows - 1, column: plate.columns - 1 }
+  [
+    Block { top_left: first, bottom_right: Well { ..last, row: 0 } },
+    Block { top_left: first, bottom_right: Well { ..last, column: 0 } },
+    Block { top_left: Well { ..last, column: 0 }, bottom_right: last },
+    Block { top_left: Well { ..last, row: 0 }, bottom_right: last },
+  ]
+}
+
+// Reads any number of lists like those of `read_blocks`, in which an item may also be `rim`.
+pub fn read_blocks_or_rim(plate: Plate, lists: [Text]) -> List<Block> {
+  var blocks = List<Block>()
+  for list in lists {
+    for part in list.split(',') {
+      if part.trim().equals_no_case_ascii("rim") {
+        blocks.append(rim(plate))
+      } else {
+        blocks.push(read_block(part.trim()) else fail Unreadable { part })
+      }
+    }
   }
 
   blocks

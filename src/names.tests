@@ -21,6 +21,23 @@ test "a part that names no well is reported" {
   expect read_blocks("A1,{bad},B2") fails Unreadable { part: bad }
 }
 
+const plate = Plate { rows: 8, columns: 12 }
+
+test "rim may be in either case, among other items and lists" {
+  word = each("rim", "RIM", " Rim ")
+  expect read_blocks_or_rim(plate, ["B2,{word}", "C3:D4"])
+    == read_blocks("B2") + rim(plate) + read_blocks("C3:D4")
+  expect read_blocks(word) fails Unreadable { part: word }
+}
+
+test "rim is a whole item, and no list is needed but none may be empty" {
+  expect read_blocks_or_rim(plate, []).is_empty()
+  expect read_blocks_or_rim(plate, ["rim1"]) == read_blocks("RIM1")  // That's a row's name too.
+
+  bad = each("", "rims", "rim:A1", "A1:rim", "2B")
+  expect read_blocks_or_rim(plate, ["rim", bad]) fails Unreadable { part: bad }
+}
+
 test "a name too large to count is unreadable" {
   expect read_well("{"Z".repeat(30)}1") is none
   expect read_well("A{"9".repeat(30)}") is none

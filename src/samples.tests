@@ -3,9 +3,11 @@ import ./layouts { Layout }
 import ./names
 import ./plates { Plate, Well }
 
-pub fn layout_of(size: Str, controls: Str) -> Layout {
+pub fn layout_of(size: Str, controls: Str, unused: Str = "") -> Layout {
   plate = Plate.read(size) else panic("the test names a plate")
-  layouts.from_blocks(plate, names.read_blocks(controls))
+  layout = layouts.from_blocks(plate, names.read_blocks(controls))
+  if unused.is_empty() { return layout }
+  layout.with_unused(names.read_blocks_or_rim(plate, [unused]))
 }
 
 type SampleSide = Int where 2 <= it <= 24
