@@ -1,3 +1,5 @@
+import ./samples { all_read }
+
 const square = Plate { rows: 2, columns: 2 }
 
 fn blended(readings: [Percent?], tiles_per_well: Side) -> List<List<Percent?>> {
@@ -12,8 +14,7 @@ test "readings are blended both ways, and held beyond the outermost wells" {
 
 test "a well's centre has its own reading, and no blend overshoots" (hundredths: [u16; 4]) {
   readings = hundredths.map(units => Percent.units(units))
-  tiles = blended(readings.map(reading => some(reading)), 3)
-    .map(row => row.map(tile => tile else panic("every well has a reading")))
+  tiles = blended(readings.map(reading => some(reading)), 3).map(row => all_read(row))
   expect [tiles[1][1], tiles[1][4], tiles[4][1], tiles[4][4]] == readings
   for row in tiles {
     for tile in row {

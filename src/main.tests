@@ -3,7 +3,7 @@ import codec
 import sha256
 import server/scenarios { CommandResult, read_file, run_command, write_file }
 import ./pictures
-import ./samples { layout_of }
+import ./samples { all_read, layout_of }
 
 fn with_tool(scene: fn()) { scenarios.run(main, autostart: false, scene) }
 
@@ -209,7 +209,7 @@ test "--show draws that plate's readings, and without it the worst plate is draw
 
     plates = List.filled_by(20, done => experiment.simulate(done + 1))
     largest = plates.map(
-      maps => maps.corrected.map(reading => (reading - 100).abs()).max()
+      maps => all_read(maps.corrected).map(reading => (reading - 100).abs()).max()
         else panic("a plate has wells")
     )
     worst = 1 + (largest.find_max_by(residual => residual.units) else panic("there are plates"))
@@ -220,7 +220,7 @@ test "--show draws that plate's readings, and without it the worst plate is draw
       svg = run_command("{command} --show {number}").stdout
       maps = plates[number - 1]
       expect pictures.read(svg).panels.map(panel => panel.readings())
-        == [maps.raw, maps.fitted, maps.corrected]
+        == [maps.raw, maps.fitted, maps.corrected].map(map => all_read(map))
       expect svg.contains(">Plate {number}, the worst, has") == (number == worst)
       expect svg.contains(">Plate {number} has") == (number != worst)
     }

@@ -1,6 +1,7 @@
 // Layouts for the tests of several modules.
 import ./layouts { Layout }
 import ./names
+import ./percent { Percent }
 import ./plates { Plate, Well }
 
 pub fn layout_of(size: Str, controls: Str, unused: Str = "") -> Layout {
@@ -8,6 +9,11 @@ pub fn layout_of(size: Str, controls: Str, unused: Str = "") -> Layout {
   layout = layouts.from_blocks(plate, names.read_blocks(controls))
   if unused.is_empty() { return layout }
   layout.with_unused(names.read_blocks_or_rim(plate, [unused]))
+}
+
+// The readings of a map whose wells are all in use.
+pub fn all_read(readings: [Percent?]) -> List<Percent> {
+  readings.map(reading => reading else panic("every well has a reading"))
 }
 
 type SampleSide = Int where 2 <= it <= 24
@@ -33,4 +39,13 @@ pub fn AnyLayout.layout(self) -> Layout {
     ]
     Layout(plate, wells.union(Set.of(corners)).keys())
   }
+}
+
+// Leaves these wells unused, wrapped to fit the plate, apart from any that are controls.
+pub fn leaving_unused(layout: Layout, pairs: [(u8, u8)]) -> Layout {
+  plate = layout.plate
+  wells =
+    pairs.map(((row, column)) => Well { row: row % plate.rows, column: column % plate.columns })
+  samples = wells.filter(well => not layout.controls.has(well))
+  layout.with_unused(samples.map(well => names.Block { top_left: well, bottom_right: well }))
 }

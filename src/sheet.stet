@@ -20,18 +20,16 @@ const legend_mark_pitch = 20
 // and it reaches at least 1% each way, so that a flat plate looks flat.
 fn shared_scale(maps: Maps) -> Scale {
   var reach: Percent = 1
-  for reading in maps.raw + maps.fitted + maps.corrected {
-    reach = max(reach, (reading - true_signal).abs())
+  for found in maps.raw + maps.fitted + maps.corrected {
+    if found is some(reading) { reach = max(reach, (reading - true_signal).abs()) }
   }
 
   Scale { low: true_signal - reach, high: true_signal + reach }
 }
 
-fn misses(plate: Plate, corrected: [Percent], tolerance: Tolerance) -> List<Well> {
-  plate.wells().filter(well => not surveys.is_within(corrected[plate.index_of(well)], tolerance))
+fn misses(plate: Plate, corrected: [Percent?], tolerance: Tolerance) -> List<Well> {
+  plate.wells().filter(well => surveys.is_miss(corrected[plate.index_of(well)], tolerance))
 }
-
-fn present(readings: [Percent]) -> List<Percent?> { readings.map(reading => some(reading)) }
 
 fn panel(left: Int, heading: Str, map: Html) -> Html {
   """
@@ -72,13 +70,9 @@ pub fn draw(experiment: Experiment, survey: Survey, plate_number: Int) -> Text u
 
   stride = max(heat_map.width(layout.plate), min_panel_width) + margin
   panels = [
-    panel(margin, "Raw", heat_map.draw(layout, present(maps.raw), scale, [])),
-    panel(margin + stride, "Fitted plane", heat_map.draw(layout, present(maps.fitted), scale, [])),
-    panel(
-      margin + 2 * stride,
-      "Corrected",
-      heat_map.draw(layout, present(maps.corrected), scale, missed),
-    ),
+    panel(margin, "Raw", heat_map.draw(layout, maps.raw, scale, [])),
+    panel(margin + stride, "Fitted plane", heat_map.draw(layout, maps.fitted, scale, [])),
+    panel(margin + 2 * stride, "Corrected", heat_map.draw(layout, maps.corrected, scale, missed)),
   ]
 
   width = margin + 3 * stride

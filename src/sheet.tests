@@ -1,6 +1,6 @@
 import ./names
 import ./pictures { Panel, Picture }
-import ./samples { layout_of }
+import ./samples { all_read, layout_of }
 import ./simulation { Strength }
 
 test "the scale holds all three maps, with the true signal in its middle" {
@@ -149,8 +149,9 @@ test "the plate that's asked for is drawn, with its own misses" (drawing: Drawin
   number = each(1..=3)
   svg = draw(experiment, surveys.run(experiment, 3, drawing.tolerance), number)
   [raw, fitted, corrected] = pictures.read(svg).panels else panic("there are three maps")
-  expect Maps { raw: raw.readings(), fitted: fitted.readings(), corrected: corrected.readings() }
-    == experiment.simulate(number)
+  maps = experiment.simulate(number)
+  expect [raw, fitted, corrected].map(panel => panel.readings())
+    == [maps.raw, maps.fitted, maps.corrected].map(map => all_read(map))
 
   beyond = corrected.discs.filter(disc => (disc.reading - 100).abs() > drawing.tolerance)
   expect corrected.crossed == beyond.map(disc => disc.name)

@@ -11,8 +11,9 @@ pub type Strength = Percent where 0 <= it <= 100
 
 pub data Experiment { layout: Layout, drift: Strength, edge_loss: Strength, seed: u64 }
 
-// Each list has a value for every well, in the order of their indexes.
-pub data Maps { raw: List<Percent>, fitted: List<Percent>, corrected: List<Percent> }
+// Each list has an item for every well, in the order of their indexes. An unused well's is none, so
+// nothing that's made from these can depend on what it would have read.
+pub data Maps { raw: List<Percent?>, fitted: List<Percent?>, corrected: List<Percent?> }
 
 // The spacing of the noise's grid in plate lengths, which is about the distance between the drift's
 // peaks. At this scale a plate usually sees a slope with some curve to it, and sometimes the top of
@@ -42,6 +43,10 @@ fn Experiment.readings(self, number: Int) -> List<F64> {
   })
 }
 
+fn only_in_use(in_use: [Bool], reading_at: fn(Int) -> Percent) -> List<Percent?> {
+  List.filled_by(in_use.size, at => if in_use[at] { some(reading_at(at)) } else { none })
+}
+
 // Returns the plate with this number, which doesn't depend on how many others are simulated.
 pub fn Experiment.simulate(self, number: Int) -> Maps {
   spec well_count = @layout.plate.rows * @layout.plate.columns
@@ -51,11 +56,13 @@ pub fn Experiment.simulate(self, number: Int) -> Maps {
 
   raw = @readings(number)
   plane = planes.fit(@layout, raw)
-  fitted = @layout.plate.wells().map(well => plane.at(well))
+  wells = @layout.plate.wells()
+  fitted = wells.map(well => plane.at(well))
+  in_use = wells.map(well => not @layout.unused.has(well))
   Maps {
-    raw: raw.map(percent.nearest),
-    fitted: fitted.map(percent.nearest),
-    corrected: List.filled_by(raw.size, at => percent.nearest(raw[at] - fitted[at]) + true_signal),
+    raw: only_in_use(in_use, at => percent.nearest(raw[at])),
+    fitted: only_in_use(in_use, at => percent.nearest(fitted[at])),
+    corrected: only_in_use(in_use, at => percent.nearest(raw[at] - fitted[at]) + true_signal),
   }
 }
 

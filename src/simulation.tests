@@ -1,4 +1,4 @@
-import ./samples { AnyLayout, layout_of }
+import ./samples { AnyLayout, all_read, layout_of, leaving_unused }
 
 fn experiment(controls: Str, drift: Strength, edge_loss: Strength, seed: u64 = 1) -> Experiment {
   Experiment { layout: layout_of("96", controls), drift, edge_loss, seed }
@@ -7,7 +7,7 @@ fn experiment(controls: Str, drift: Strength, edge_loss: Strength, seed: u64 = 1
 const corners = "A1,A12,H1,H12"
 
 test "a plate with no effects reads 100 everywhere" (seed: u64) {
-  flat = List.filled(96, true_signal)
+  flat = List.filled(96, some(true_signal))
   expect experiment(corners, 0, 0, seed).simulate(1)
     == Maps { raw: flat, fitted: flat, corrected: flat }
 }
@@ -65,9 +65,9 @@ test "any layout's maps are a plane, the best one for its controls, and what tha
 ) {
   layout = chosen.layout()
   maps = Experiment { layout, drift, edge_loss, seed }.simulate(1)
-  fitted = maps.fitted
-  for index, corrected in maps.corrected {
-    expect (corrected - (maps.raw[index] - fitted[index] + 100)).abs() <= 0.01
+  (raw, fitted, corrected) = (all_read(maps.raw), all_read(maps.fitted), all_read(maps.corrected))
+  for index, reading in corrected {
+    expect (reading - (raw[index] - fitted[index] + 100)).abs() <= 0.01
 
     // On a plane, a step along a row or down a column is the same everywhere.
     for (step, has_room) in [
@@ -83,7 +83,7 @@ test "any layout's maps are a plane, the best one for its controls, and what tha
   // No shift or tilt would fit the controls better, so their residuals have no mean and no tilt.
   var total = 0, by_row = 0, by_column = 0
   for well in layout.controls {
-    residual = (maps.corrected[well.row * chosen.columns + well.column] - 100).units
+    residual = (corrected[well.row * chosen.columns + well.column] - 100).units
     total += residual
     by_row += residual * well.row
     by_column += residual * well.column
@@ -92,6 +92,26 @@ test "any layout's maps are a plane, the best one for its controls, and what tha
   expect 2 * total.abs() <= layout.controls.size
   expect 2 * by_row.abs() <= layout.controls.sum(well => Int(well.row))
   expect 2 * by_column.abs() <= layout.controls.sum(well => Int(well.column))
+}
+
+test "an unused well has no reading, and changes no other well's" (
+  chosen: AnyLayout,
+  unused: List<(u8, u8)>,
+  drift: Strength,
+  edge_loss: Strength,
+  seed: u64,
+) {
+  whole = Experiment { layout: chosen.layout(), drift, edge_loss, seed }
+  layout = leaving_unused(whole.layout, unused)
+  var expected = whole.simulate(1)
+  for well in layout.unused {
+    index = well.row * chosen.columns + well.column
+    expected.raw[index] = none
+    expected.fitted[index] = none
+    expected.corrected[index] = none
+  }
+
+  expect Experiment { ..whole, layout }.simulate(1) == expected
 }
 
 test "drift stays within its strength, and is smooth" (seed: u64, number: u16) {

@@ -1,4 +1,5 @@
 // Simulates many plates, and judges whether their residuals stayed within a tolerance.
+import ./layouts { Layout }
 import ./percent { Percent, true_signal }
 import ./plates { Plate, Well }
 import ./simulation { Experiment, Maps }
@@ -14,18 +15,24 @@ pub data Survey {
   tolerance: Tolerance,
   failed_plates: Int = 0,
   worst_raw: Worst? = none,
-  worst_edge: Worst? = none,
+  worst_edge: Worst? = none,   // This is none if the whole rim is unused.
   worst_inner: Worst? = none,  // A plate with only two rows or columns has no inner wells.
 }
 
-spec fn all_within(readings: [Percent], tolerance: Tolerance) -> Bool {
-  every reading in readings { 100 - tolerance <= reading <= 100 + tolerance }
+spec fn all_within(readings: [Percent?], tolerance: Tolerance) -> Bool {
+  every found in readings {
+    if found is some(reading) { 100 - tolerance <= reading <= 100 + tolerance }
+  }
 }
 
-spec fn every_well_passes(plate: Plate, corrected: [Percent], tolerance: Tolerance) -> Bool {
-  every row in 0..plate.rows {
-    every column in 0..plate.columns {
-      corrected.get(row * plate.columns + column) is some(reading)
+spec fn every_well_in_use_passes(
+  layout: Layout,
+  corrected: [Percent?],
+  tolerance: Tolerance,
+) -> Bool {
+  every well: Well {
+    if layout.plate.has(well) and not layout.unused.has(well) {
+      corrected.get(well.row * layout.plate.columns + well.column) is some(some(reading))
         and 100 - tolerance <= reading <= 100 + tolerance
     }
   }
@@ -50,8 +57,8 @@ spec fn Survey.shows_a_miss(self) -> Bool {
   is_beyond(@worst_edge, @tolerance) or is_beyond(@worst_inner, @tolerance)
 }
 
-pub fn is_within(corrected: Percent, tolerance: Tolerance) -> Bool {
-  (corrected - true_signal).abs() <= tolerance
+pub fn is_miss(corrected: Percent?, tolerance: Tolerance) -> Bool {
+  corrected is some(reading) and (reading - true_signal).abs() > tolerance
 }
 
 // In a tie, the one that was seen first is kept.
@@ -65,10 +72,14 @@ pub fn run(experiment: Experiment, plate_count: PlateCount, tolerance: Tolerance
     all_within(experiment.simulate(done + 1).corrected, tolerance)
   }
 
-  // No well escapes the verdict by having no reading.
+  // No well in use escapes the verdict by having no reading.
   claim if result.passed() {
     every done in 0..plate_count {
-      every_well_passes(experiment.layout.plate, experiment.simulate(done + 1).corrected, tolerance)
+      every_well_in_use_passes(
+        experiment.layout,
+        experiment.simulate(done + 1).corrected,
+        tolerance,
+      )
     }
   }
 
@@ -76,7 +87,9 @@ pub fn run(experiment: Experiment, plate_count: PlateCount, tolerance: Tolerance
 
   // The worst residuals that are reported understate nothing, and never contradict the verdict.
   claim every done in 0..plate_count {
-    every reading in experiment.simulate(done + 1).corrected { result.covers(reading) }
+    every found in experiment.simulate(done + 1).corrected {
+      if found is some(reading) { result.covers(reading) }
+    }
   }
 
   claim result.passed() == not result.shows_a_miss()
@@ -86,9 +99,7 @@ pub fn run(experiment: Experiment, plate_count: PlateCount, tolerance: Tolerance
   for done in 0..plate_count {
     plate_number = done + 1
     maps = experiment.simulate(plate_number)
-    if not maps.corrected.all(reading => is_within(reading, tolerance)) {
-      survey.failed_plates += 1
-    }
+    if maps.corrected.any(reading => is_miss(reading, tolerance)) { survey.failed_plates += 1 }
 
     survey.note_worst(plate, plate_number, maps)
   }
@@ -100,28 +111,35 @@ fn Survey.note_worst(edit self, plate: Plate, plate_number: Int, maps: Maps) {
   proved require maps.corrected.size == plate.well_count()
 
   claim @shows_a_miss() == ((old self).shows_a_miss() or not all_within(maps.corrected, @tolerance))
-  claim every reading in maps.corrected { @covers(reading) }
+  claim every found in maps.corrected {
+    if found is some(reading) { @covers(reading) }
+  }
+
   claim every reading: Percent {
     if (old self).covers(reading) { @covers(reading) }
   }
 
   for index, well in plate.wells() {
-    raw = Worst { error: maps.raw[index] - true_signal, plate_number, well }
-    @worst_raw = worse(@worst_raw, raw)
+    if maps.raw[index] is some(raw) {
+      @worst_raw = worse(@worst_raw, Worst { error: raw - true_signal, plate_number, well })
+    }
 
-    edit worst = if plate.is_edge(well) { @worst_edge } else { @worst_inner }
-    worst = worse(worst, Worst { ..raw, error: maps.corrected[index] - true_signal })
+    if maps.corrected[index] is some(corrected) {
+      edit worst = if plate.is_edge(well) { @worst_edge } else { @worst_inner }
+      worst = worse(worst, Worst { error: corrected - true_signal, plate_number, well })
+    }
   }
 }
 
 pub fn Survey.passed(self) -> Bool { @failed_plates == 0 }
 
-// The largest residual in any well.
+// The largest residual in any well in use.
 pub fn Survey.worst(self) -> Worst {
   claim result == @worst_edge or result == @worst_inner
   claim every reading: Percent {
     if @covers(reading) { is_as_bad(result, reading) }
   }
 
-  worse(@worst_inner, @worst_edge else panic("every plate has an edge, and one was simulated"))
+  if @worst_edge is some(edge) { return worse(@worst_inner, edge) }
+  @worst_inner else panic("the controls are in use, and a plate was simulated")
 }

@@ -1,4 +1,4 @@
-import ./samples { layout_of }
+import ./samples { all_read, layout_of, leaving_unused }
 import ./simulation { Strength }
 
 fn rim_loss_only(controls: Str, edge_loss: Strength) -> Experiment {
@@ -26,6 +26,13 @@ test "a plate with two rows has no inner wells" {
   expect survey.worst_inner is none and survey.worst_edge == survey.worst()
 }
 
+test "with the rim unused there's no worst edge well, and its loss fails nothing" {
+  layout = layout_of("96", "B2,B11,G2,G11", "rim")
+  survey = run(Experiment { layout, drift: 0, edge_loss: 100, seed: 1 }, 2, 0)
+  expect survey.passed() and survey.worst_edge is none
+  expect survey.worst() == Worst { error: 0, plate_number: 1, well: Well { row: 1, column: 1 } }
+}
+
 test "controls that are spread out correct drift, and huddled ones make it worse" {
   spread = Experiment { layout: layout_of("96", "B3,B10,G3,G10"), drift: 10, edge_loss: 0, seed: 1 }
   huddled = Experiment { ..spread, layout: layout_of("96", "A1:B2") }
@@ -43,7 +50,7 @@ test "matches a plain count" (
 ) {
   experiment = Experiment { layout: layout_of("24", "A1,B5,D2,C3"), drift, edge_loss, seed }
   largest = List.filled_by(8, done => {
-    corrected = experiment.simulate(done + 1).corrected
+    corrected = all_read(experiment.simulate(done + 1).corrected)
     corrected.map(reading => (reading - 100).abs()).max() else panic("a plate has wells")
   })
 
@@ -56,13 +63,13 @@ test "matches a plain count" (
 }
 
 // Lists the errors of a 4x6 plate's wells, plate by plate, and takes the first of the largest.
-fn model_worst(plates: [List<Percent>], is_wanted: fn(Int, Int) -> Bool) -> Worst? {
+fn model_worst(plates: [List<Percent?>], is_wanted: fn(Int, Int) -> Bool) -> Worst? {
   var errors = List<Worst>()
   for done, readings in plates {
     for row in 0..4 {
       for column in 0..6 {
-        error = readings[row * 6 + column] - 100
         if is_wanted(row, column) {
+          error = (readings[row * 6 + column] else panic("every well has a reading")) - 100
           errors.push(Worst { error, plate_number: done + 1, well: Well { row, column } })
         }
       }
@@ -87,4 +94,35 @@ test "each of the three worst wells matches a plain search" (
     == model_worst(corrected, (row, column) => row is 0 | 3 or column is 0 | 5)
   expect survey.worst_inner
     == model_worst(corrected, (row, column) => row is 1 | 2 and column is 1..=4)
+}
+
+test "with wells unused, the survey matches a plain search of the others on whole plates" (
+  unused: List<(u8, u8)>,
+  seed: u64,
+  drift: Strength,
+  edge_loss: Strength,
+  tolerance: Strength,
+) {
+  whole = Experiment { layout: layout_of("24", "A1,B5,D2,C3"), drift, edge_loss, seed }
+  plates = List.filled_by(8, done => whole.simulate(done + 1))
+  corrected = plates.map(maps => maps.corrected)
+  layout = leaving_unused(whole.layout, unused)
+  var in_use = [[true; 6]; 4]
+  for well in layout.unused { in_use[well.row][well.column] = false }
+
+  survey = run(Experiment { ..whole, layout }, 8, tolerance)
+  expect survey.worst_raw
+    == model_worst(plates.map(maps => maps.raw), (row, column) => in_use[row][column])
+  expect survey.worst_edge == model_worst(corrected, (row, column) => {
+    in_use[row][column] and (row is 0 | 3 or column is 0 | 5)
+  })
+
+  expect survey.worst_inner == model_worst(corrected, (row, column) => {
+    in_use[row][column] and row is 1 | 2 and column is 1..=4
+  })
+
+  expect survey.failed_plates == corrected.count(readings => {
+    model_worst([readings], (row, column) => in_use[row][column]) is some(worst)
+      and worst.error.abs() > tolerance
+  })
 }
