@@ -2,8 +2,8 @@ import cli
 import io
 import system
 import unix { Stderr }
-import ./layouts { Layout }
-import ./names
+import ./layouts { Layout, Refusal }
+import ./names { well_name }
 import ./plates { Plate }
 import ./report
 import ./sheet
@@ -15,6 +15,7 @@ import ./surveys { PlateCount, Tolerance }
 data Options {
   plate: Plate,               // ROWSxCOLUMNS, or a standard number of wells such as 96
   controls: ControlLists,     // wells and blocks, such as A1,H12,C3:F3
+  unused: List<Text>,         // wells and blocks that have no reading, or rim for every edge well
   drift: Strength,            // the most that drift moves a reading, up or down
   edge: Strength,             // how much of its reading each edge well loses
   tolerance: Tolerance,       // the largest residual that passes
@@ -32,6 +33,7 @@ type ControlLists = List<Text> where it.size > 0
 Options is cli.Cli {
   plate as "--plate SIZE"
   controls as "--controls WELLS"
+  unused as "--unused WELLS"
   drift as "--drift PERCENT"
   edge as "--edge PERCENT"
   tolerance as "--tolerance PERCENT"
@@ -47,22 +49,30 @@ table Outcome | exit_code: u8 {
 
 type Refused { reason: Text }
 
-fn read_layout(plate: Plate, controls: Str) -> Layout {
-  blocks = names.read_blocks(controls) catch e {
+fn explain(refusal: Refusal, plate: Plate) -> Text {
+  match refusal {
+    :off_plate(well) => "the controls reach {well_name(well)}, off the {plate} plate"
+    :in_one_line => "the controls are all in one line, so no plane can be fitted"
+    :unused_off_plate(well) => "the unused wells reach {well_name(well)}, off the {plate} plate"
+    :unused_control(well) => "{well_name(well)} is both a control and unused"
+  }
+}
+
+// The controls have to be accepted before the unused wells are looked at.
+fn read_layout(plate: Plate, controls: Str, unused: [Text]) -> Layout {
+  control_blocks = names.read_blocks(controls) catch e {
     fail Refused { reason: "'{e.part}' isn't a well such as B7, or a block such as A1:H2" }
   }
 
-  layouts.from_blocks(plate, blocks) catch refusal {
-    fail Refused {
-      reason: match refusal {
-        :off_plate(well) => "the controls reach {names.well_name(well)}, off the {plate} plate"
-        :in_one_line => "the controls are all in one line, so no plane can be fitted"
-        :unused_off_plate(well) =>
-          "the unused wells reach {names.well_name(well)}, off the {plate} plate"
-        :unused_control(well) => "{names.well_name(well)} is both a control and unused"
-      },
-    }
+  layout = layouts.from_blocks(plate, control_blocks) catch e {
+    fail Refused { reason: explain(e, plate) }
   }
+
+  unused_blocks = names.read_blocks_or_rim(plate, unused) catch e {
+    fail Refused { reason: "'{e.part}' isn't a well such as B7, a block such as A1:H2, or rim" }
+  }
+
+  layout.with_unused(unused_blocks) catch e { fail Refused { reason: explain(e, plate) } }
 }
 
 // A picture on standard output has to be alone there, whatever name leads to it.
@@ -87,18 +97,33 @@ fn run(options: Options) -> Outcome {
       and tolerance == options.tolerance
   }
 
-  // Its layout is made of every block in every --controls, and a refusal is final.
+  // Its layout is made of every block in every --controls and --unused, and a refusal is final.
   claim every names.read_blocks(text) returned _ { text == options.controls.join(",") }
   claim before layouts.from_blocks(_, blocks) {
     last names.read_blocks returned named and blocks == named
   }
 
+  claim before names.read_blocks_or_rim(plate, lists) {
+    layouts.from_blocks returned _ and plate == options.plate and lists == options.unused
+  }
+
+  claim before Layout.with_unused(accepted, _) {
+    last layouts.from_blocks returned made and accepted == made
+  }
+
+  claim before Layout.with_unused(_, blocks) {
+    last names.read_blocks_or_rim returned named and blocks == named
+  }
+
   claim before surveys.run(asked, _, _) {
-    last layouts.from_blocks returned made and asked.layout == made
+    last Layout.with_unused returned made and asked.layout == made
   }
 
   claim if succeeds {
-    names.read_blocks never failed _ and layouts.from_blocks never failed _
+    names.read_blocks never failed _
+      and layouts.from_blocks never failed _
+      and names.read_blocks_or_rim never failed _
+      and Layout.with_unused never failed _
   }
 
   claim if succeeds {
@@ -131,7 +156,7 @@ fn run(options: Options) -> Outcome {
     }
   }
 
-  layout = read_layout(options.plate, options.controls.join(","))
+  layout = read_layout(options.plate, options.controls.join(","), options.unused)
   experiment = Experiment {
     layout,
     drift: options.drift,

@@ -228,3 +228,87 @@ test "--show draws that plate's readings, and without it the worst plate is draw
     expect run_command(command) == run_command("{command} --show {worst}")
   })
 }
+
+const buffered_rim = "--plate 96 --controls B2:G2,B11:G11 --drift 10 --unused rim"
+
+test "with the rim unused, only the other wells are judged and reported" with scenarios {
+  with_tool(() => {
+    report = """
+      PASS: every residual on 1,000 plates stayed within ±4.00%
+      8x12 plate, 12 controls, 36 unused, drift up to ±10.00%, edge loss 15.00%, seed 1
+      Worst error before correction    -9.98% in G2 of plate 101
+      Worst residual, inner wells      +3.69% in E7 of plate 104
+
+      """
+
+    expect run_command("{buffered_rim} --edge 15 --tolerance 4") == CommandResult { stdout: report }
+  })
+}
+
+test "a second ring of wells can be left unused too" with scenarios {
+  with_tool(() => {
+    layout = "--plate 384 --controls C3:N3,C22:N22 --unused RIM,B2:B23,O2:O23,B2:O2,B23:O23"
+    report = """
+      PASS: every residual on 200 plates stayed within ±4.00%
+      16x24 plate, 24 controls, 144 unused, drift up to ±10.00%, edge loss 15.00%, seed 7
+      Worst error before correction    -9.82% in K3 of plate 139
+      Worst residual, inner wells      -3.78% in C12 of plate 1
+
+      """
+
+    expect run_command("{layout} --drift 10 --edge 15 --tolerance 4 --plates 200 --seed 7")
+      == CommandResult { stdout: report }
+  })
+}
+
+test "with the inner wells unused, there's no line for them" with scenarios {
+  with_tool(() => {
+    report = """
+      PASS: every residual on 3 plates stayed within ±0.00%
+      8x12 plate, 4 controls, 60 unused, drift up to ±0.00%, edge loss 8.00%, seed 1
+      Worst error before correction    -8.00% in A1 of plate 1
+      Worst residual, edge wells        0.00% in A1 of plate 1
+
+      """
+
+    expect run_command("{rim_loss} --tolerance 0 --unused B2:G6 --unused B6:G11")
+      == CommandResult { stdout: report }
+  })
+}
+
+test "with the rim unused, --edge changes only its own printed figure" (
+  edge: Strength,
+  tolerance: Strength,
+  seed: u64,
+) with scenarios {
+  with_tool(() => {
+    command = "{buffered_rim} --tolerance {tolerance} --seed {seed} --plates 5 --out -"
+    sealed = run_command("{command} --edge 0")
+    expect sealed.exit_code < 2
+    expect run_command("{command} --edge {edge}") == CommandResult {
+      exit_code: sealed.exit_code,
+      stdout: sealed.stdout.replace("edge loss 0.00%", "edge loss {edge}%"),
+      stderr: sealed.stderr.replace("edge loss 0.00%", "edge loss {edge}%"),
+    }
+  })
+}
+
+// The first three have several faults, of which the earliest kind is reported.
+table BadUnused   | options: Str                        | message: Str {
+  in_line         | "A1,B2,C3 --unused A1,I1,x"         | "the controls are all in one line, so no plane can be fitted"
+  unreadable      | "A1:B2 --unused A1,I1 --unused x,y" | "'x' isn't a well such as B7, a block such as A1:H2, or rim"
+  off_plate       | "A1:B2 --unused A1 --unused I1"     | "the unused wells reach I1, off the 8x12 plate"
+  control         | "H5,B2,C12,G11 --unused rim"        | "C12 is both a control and unused"
+  only_off_plate  | "B3,B10,G3,G10 --unused A1,I1"      | "the unused wells reach I1, off the 8x12 plate"
+  rim_as_controls | "rim"                               | "'rim' isn't a well such as B7, or a block such as A1:H2"
+}
+
+test "unused wells are refused after the controls, in order, and before any simulation"
+    with scenarios {
+  bad = each(BadUnused.all)
+  with_tool(() => {
+    options = "--plate 96 --drift 5 --edge 2 --tolerance 5 --plates 1000000000000 --out maps.svg"
+    expect run_command("{options} --controls {bad.options}") == refusal(bad.message)
+    expect read_file("maps.svg") is none
+  })
+}

@@ -16,8 +16,10 @@ pub fn verdict(survey: Survey) -> Text {
 
 pub fn conditions(experiment: Experiment) -> Text {
   layout = experiment.layout
+  unused = if layout.unused.is_empty() { "" } else { ", {layout.unused.size} unused" }
+  wells = "{layout.controls.size} controls{unused}"
   effects = "drift up to ±{experiment.drift}%, edge loss {experiment.edge_loss}%"
-  "{layout.plate} plate, {layout.controls.size} controls, {effects}, seed {experiment.seed}"
+  "{layout.plate} plate, {wells}, {effects}, seed {experiment.seed}"
 }
 
 fn signed(error: Percent) -> Text {
