@@ -50,6 +50,12 @@ fn unused_ring(x: Int, y: Int, pitch: Int, title: Str) -> Html {
     """
 }
 
+// An unused well with its square of background, for the key.
+pub fn unused_sample(pitch: Int) -> Html {
+  ring = unused_ring(center(0, pitch), center(0, pitch), pitch, "no reading")
+  "<rect width='{pitch}' height='{pitch}' fill='{palette.unused_color.text()}'/>{ring}"
+}
+
 // A viewer shows the title when the pointer is over the well.
 fn disc(well: Well, found: Percent?, scale: Scale, pitch: Int) -> Html {
   x = center(well.column, pitch)

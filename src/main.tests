@@ -220,7 +220,7 @@ test "--show draws that plate's readings, and without it the worst plate is draw
       svg = run_command("{command} --show {number}").stdout
       maps = plates[number - 1]
       expect pictures.read(svg).panels.map(panel => panel.readings())
-        == [maps.raw, maps.fitted, maps.corrected].map(map => all_read(map))
+        == [maps.raw, maps.fitted, maps.corrected]
       expect svg.contains(">Plate {number}, the worst, has") == (number == worst)
       expect svg.contains(">Plate {number} has") == (number != worst)
     }

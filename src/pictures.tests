@@ -6,7 +6,8 @@ import ./percent { Percent }
 pub type Fill = [u8; 3]
 
 // Positions are in pixels, from the top left corner of a map's wells or of the legend's bar.
-pub data Disc { name: Text, reading: Percent, x: Int, y: Int, fill: Fill }
+// An unused well's disc has no reading.
+pub data Disc { name: Text, reading: Percent?, x: Int, y: Int, fill: Fill, is_dashed: Bool }
 pub data Tile { x: Int, y: Int, side: Int, fill: Fill }
 
 // `boxed` and `crossed` are the names of the wells that have those marks.
@@ -49,13 +50,14 @@ fn fill_of(element: Str) -> Fill {
 }
 
 fn read_disc(circle: Str) -> Disc {
-  (name, some(reading)) = between(circle, "<title>", "%<").cut(' ') else panic("a well has a title")
+  (name, some(shown)) = between(circle, "<title>", "<").cut(' ') else panic("a well has a title")
   Disc {
     name,
-    reading: percent_of(reading),
+    reading: if shown == "unused" { none } else { percent_of(between(" {shown}", " ", "%")) },
     x: number(circle, "cx"),
     y: number(circle, "cy"),
     fill: fill_of(circle),
+    is_dashed: between(circle, " ", ">").contains("stroke-dasharray"),
   }
 }
 
@@ -151,7 +153,7 @@ pub fn read(svg: Str) -> Picture {
   }
 }
 
-pub fn Panel.readings(self) -> List<Percent> { @discs.map(disc => disc.reading) }
+pub fn Panel.readings(self) -> List<Percent?> { @discs.map(disc => disc.reading) }
 
 // Returns the colour that's found by looking a reading up between the bar's outer labels.
 pub fn Legend.color_at(self, reading: Percent) -> Fill {

@@ -40,7 +40,15 @@ fn panel(left: Int, heading: Str, map: Html) -> Html {
     """
 }
 
-fn legend(scale: Scale, tolerance: Tolerance) -> Html {
+fn unused_key(left: Int) -> Html {
+  """
+    <g transform='translate({left} 0)'>{heat_map.unused_sample(legend_mark_pitch)}
+    <text x='26' y='15'>unused</text></g>
+
+    """
+}
+
+fn legend(scale: Scale, tolerance: Tolerance, has_unused: Bool) -> Html {
   swatches: List<Html> = List.filled_by(palette.darkest + 1, shade => {
     fill = "{palette.shade_color(shade)}"
     "<rect x='{shade * shade_width}' width='{shade_width}' height='20' fill='{fill}'/>"
@@ -48,6 +56,8 @@ fn legend(scale: Scale, tolerance: Tolerance) -> Html {
 
   bar = swatches.size * shade_width
   sample = [Well { row: 0, column: 0 }]
+  unused: Html = if has_unused { unused_key(bar + 280) } else { "" }
+  miss_left = bar + if has_unused { 390 } else { 280 }
   """
     <g shape-rendering='crispEdges'>{swatches}</g>
     <text y='36'>{scale.low.text()}%</text>
@@ -56,7 +66,7 @@ fn legend(scale: Scale, tolerance: Tolerance) -> Html {
     <text x='{bar + 10}' y='15'>of the true signal</text>
     <g transform='translate({bar + 170} 0)'>{heat_map.control_marks(sample, legend_mark_pitch)}
     <text x='26' y='15'>control</text></g>
-    <g transform='translate({bar + 280} 0)'>{heat_map.miss_marks(sample, legend_mark_pitch)}
+    {unused}<g transform='translate({miss_left} 0)'>{heat_map.miss_marks(sample, legend_mark_pitch)}
     <text x='26' y='15'>residual beyond ±{tolerance.text()}%</text></g>
     """
 }
@@ -91,7 +101,7 @@ pub fn draw(experiment: Experiment, survey: Survey, plate_number: Int) -> Text u
     <text x='{margin}' y='62'>{report.conditions(experiment)}</text>
     <text x='{margin}' y='80'>{caption} beyond the tolerance.</text>
     {Html.join(panels)}<g transform='translate({margin} {maps_bottom + 28})'>
-    {legend(scale, survey.tolerance)}</g>
+    {legend(scale, survey.tolerance, not layout.unused.is_empty())}</g>
     </svg>
 
     """

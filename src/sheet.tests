@@ -1,6 +1,6 @@
 import ./names
-import ./pictures { Panel, Picture }
-import ./samples { all_read, layout_of }
+import ./pictures { Disc, Fill, Panel, Picture, Tile }
+import ./samples { layout_of, leaving_unused }
 import ./simulation { Strength }
 
 test "the scale holds all three maps, with the true signal in its middle" {
@@ -66,6 +66,7 @@ table Sample | size: Str | controls: Str {
 // Options to generate, for tests that hold of any picture.
 data Drawing {
   sample: Sample,
+  unused: List<(u8, u8)>?,  // Being optional, this often leaves every well in use.
   drift: Strength,
   edge_loss: Strength,
   tolerance: Strength,
@@ -73,7 +74,7 @@ data Drawing {
 }
 
 fn Drawing.experiment(self) -> Experiment {
-  layout = layout_of(@sample.size, @sample.controls)
+  layout = leaving_unused(layout_of(@sample.size, @sample.controls), @unused else [])
   Experiment { layout, drift: @drift, edge_loss: @edge_loss, seed: @seed }
 }
 
@@ -94,14 +95,15 @@ test "the legend's bar darkens as its labels rise" (drawing: Drawing) {
   expect low.reading <= 99 and middle.reading == 100 and high.reading == 200 - low.reading
 }
 
-test "every well has the colour that the legend gives for its reading" (drawing: Drawing) {
+test "every well in use has the colour that the legend gives for its reading" (drawing: Drawing) {
   picture = drawing.picture()
   [low, .., high] = picture.legend.labels else panic("both ends of the bar are labelled")
   for panel in picture.panels {
     expect panel.discs.size == drawing.experiment().layout.plate.well_count()
     for disc in panel.discs {
-      expect low.reading <= disc.reading <= high.reading
-      expect disc.fill == picture.legend.color_at(disc.reading)
+      reading = disc.reading else continue
+      expect low.reading <= reading <= high.reading
+      expect disc.fill == picture.legend.color_at(reading)
     }
   }
 }
@@ -114,26 +116,61 @@ test "the background covers each map, with no gap or overlap" (drawing: Drawing)
   }
 }
 
-// The reading at a point is a mean of the wells', each of which counts for less with distance, and
-// for nothing from one pitch away. Points beyond the outermost wells are moved in to them.
+const grey: Fill = [0xc8, 0xc8, 0xc8]
+
+fn well_under(panel: Panel, tile: Tile) -> Disc {
+  (x, y) = (tile.x + tile.side / 2, tile.y + tile.side / 2)
+  panel.discs.min_by(disc => (disc.x - x).abs() + (disc.y - y).abs()) else panic("a map has wells")
+}
+
+test "unused wells and their squares have one look, which nothing else has" (drawing: Drawing) {
+  picture = drawing.picture()
+  unused = drawing.experiment().layout.unused.map(names.well_name)
+  expect not picture.legend.bar.has(grey)
+  for panel in picture.panels {
+    for disc in panel.discs {
+      expect [disc.reading is none, disc.is_dashed, disc.fill == grey] == [unused.has(disc.name); 3]
+    }
+
+    for tile in panel.tiles {
+      expect (tile.fill == grey) == unused.has(well_under(panel, tile).name)
+    }
+
+    expect not panel.crossed.any(name => unused.has(name))
+  }
+}
+
+test "the scale reaches just as far as the wells in use" (drawing: Drawing) {
+  picture = drawing.picture()
+  shown = picture.panels.flat_map(panel => panel.discs.filter_map(disc => disc.reading))
+  furthest = shown.map(reading => (reading - 100).abs()).max() else panic("controls are in use")
+  expect picture.legend.labels.last()?.reading == 100 + max(furthest, 1)
+}
+
+// The reading at a point is a mean of those in use, each of which counts for less with distance,
+// and for nothing from one pitch away. Points beyond the outermost wells are moved in to them.
 fn model_blend(panel: Panel, x: Int, y: Int) -> F64 {
   [first, second, .., last] = panel.discs else panic("a layout needs at least four wells")
   pitch = second.x - first.x
   (inside_x, inside_y) = (x.clamp(first.x, last.x), y.clamp(first.y, last.y))
-  var total = 0
+  var total = 0, weight = 0
   for disc in panel.discs {
+    reading = disc.reading else continue
     across = max(pitch - (inside_x - disc.x).abs(), 0)
     down = max(pitch - (inside_y - disc.y).abs(), 0)
-    total += across * down * disc.reading.units
+    total += across * down * reading.units
+    weight += across * down
   }
 
-  F64(total) / F64(pitch * pitch)
+  F64(total) / F64(weight)
 }
 
 test "the background has the legend's colour for the reading between the wells" (drawing: Drawing) {
   picture = drawing.picture()
   for panel in picture.panels {
     for tile in panel.tiles {
+      if well_under(panel, tile).reading is none { continue }
+
       // A blend may be rounded either way, to a whole number of hundredths.
       hundredths = model_blend(panel, tile.x + tile.side / 2, tile.y + tile.side / 2)
       expect [hundredths.floor(), hundredths.ceil()].any(rounded => {
@@ -149,11 +186,13 @@ test "the plate that's asked for is drawn, with its own misses" (drawing: Drawin
   number = each(1..=3)
   svg = draw(experiment, surveys.run(experiment, 3, drawing.tolerance), number)
   [raw, fitted, corrected] = pictures.read(svg).panels else panic("there are three maps")
-  maps = experiment.simulate(number)
-  expect [raw, fitted, corrected].map(panel => panel.readings())
-    == [maps.raw, maps.fitted, maps.corrected].map(map => all_read(map))
+  expect Maps { raw: raw.readings(), fitted: fitted.readings(), corrected: corrected.readings() }
+    == experiment.simulate(number)
 
-  beyond = corrected.discs.filter(disc => (disc.reading - 100).abs() > drawing.tolerance)
+  beyond = corrected.discs.filter(disc => {
+    disc.reading is some(reading) and (reading - 100).abs() > drawing.tolerance
+  })
+
   expect corrected.crossed == beyond.map(disc => disc.name)
   expect raw.crossed.is_empty() and fitted.crossed.is_empty()
   expect svg.contains(" has {beyond.size} well")
@@ -194,4 +233,22 @@ test "the picture states its verdict, its conditions and what its marks mean" {
   expect control.contains("stroke='#111'") and control.contains(">control<")
   expect miss.contains("stroke='#d7191c'")
     and miss.contains(">residual beyond ±{heading.tolerance}%<")
+}
+
+test "the key explains unused wells, when there are some" {
+  whole = Experiment { layout: layout_of("12", "A1,A4,C1"), drift: 0, edge_loss: 8, seed: 7 }
+  expect not draw(whole, surveys.run(whole, 1, 5), 1).contains("unused")
+
+  experiment = Experiment { ..whole, layout: layout_of("12", "A1,A4,C1", "B2") }
+  svg = draw(experiment, surveys.run(experiment, 1, 5), 1)
+  expect svg.contains(">3x4 plate, 3 controls, 1 unused, drift")
+  expect svg.contains(">Plate 1, the worst, has 1 well beyond the tolerance.<")
+  expect svg.count("<title>B2 unused<") == 3
+
+  [.., control, unused, miss] =
+    svg.split_text("<g transform='translate(").list() else panic("there's a key")
+  expect control.starts_with("426 0)") and control.contains(">control<")
+  expect unused.starts_with("536 0)") and unused.contains(">unused<")
+  expect unused.count("fill='#c8c8c8'") == 2 and unused.contains("stroke-dasharray")
+  expect miss.starts_with("646 0)") and miss.contains(">residual beyond")
 }
