@@ -86,3 +86,31 @@ pub fn read_blocks_or_rim(plate: Plate, lists: [Text]) -> List<Block> {
 
   blocks
 }
+
+// Writes wells that are given row by row, in a form that `read_blocks` reads. Neighbours in a row
+// become one block.
+pub fn write_blocks(wells: [Well]) -> Text {
+  var blocks = List<Block>()
+  for well in wells {
+    if edit blocks.last() is some(block) and is_just_right_of(well, block.bottom_right) {
+      block.bottom_right = well
+    } else {
+      blocks.push(Block { top_left: well, bottom_right: well })
+    }
+  }
+
+  blocks.map(block_name).join(",")
+}
+
+fn is_just_right_of(well: Well, other: Well) -> Bool {
+  well.row == other.row and well.column == other.column + 1
+}
+
+fn block_name(block: Block) -> Text {
+  first = well_name(block.top_left)
+  if block.bottom_right == block.top_left {
+    first
+  } else {
+    "{first}:{well_name(block.bottom_right)}"
+  }
+}

@@ -46,3 +46,31 @@ test "a name too large to count is unreadable" {
 test "no text makes the reader panic" (text: Text) {
   _ = read_blocks(text) catch _ { [] }
 }
+
+fn rewritten(wells: Str) -> Text {
+  write_blocks(read_blocks(wells).map(block => block.top_left))
+}
+
+test rewritten {
+  "B7"                => "B7"
+  "A1,A2"             => "A1:A2"
+  "A1,A2,A3,A5,A7,A8" => "A1:A3,A5,A7:A8"
+  "A11,A12,B1,B2"     => "A11:A12,B1:B2"
+  "A1,B2,C2"          => "A1,B2,C2"
+  "Z9,Z10,AA11"       => "Z9:Z10,AA11"
+}
+
+test "every set of wells on a 3x4 plate reads back, with no block that could be longer" {
+  for chosen in 1..1 << 12 {
+    wells = Plate { rows: 3, columns: 4 }.wells()
+      .filter(well => ((chosen >> (4 * well.row + well.column)) & 1) == 1)
+    var found = List<Well>()
+    for block in read_blocks(write_blocks(wells)) {
+      (first, last) = (block.top_left, block.bottom_right)
+      expect first.row == last.row and not wells.has(Well { ..last, column: last.column + 1 })
+      for column in first.column..=last.column { found.push(Well { row: first.row, column }) }
+    }
+
+    expect found == wells
+  }
+}
