@@ -21,6 +21,7 @@ data Options {
   tolerance: Tolerance,       // the largest residual that passes
   plates: PlateCount = 1000,  // how many plates to simulate
   seed: u64 = 1,              // chooses the simulated plates
+  trim: Bool,                 // also say which sample wells to give up, so that the layout passes
   out: cli.FileOrDash?,       // where to save the heat maps as SVG, or - to print them
   show: PlateNumber?,         // which plate to draw, in place of the one with the worst residual
 }
@@ -132,8 +133,11 @@ fn run(options: Options) -> Outcome {
   }
 
   // The report and the picture are of that survey, and the picture is of the plate asked for.
-  claim before report.summary(described, reported) {
-    last surveys.run(asked, _, _) returned judged and described == asked and reported == judged
+  claim before report.summary(described, reported, with_trim) {
+    last surveys.run(asked, _, _) returned judged
+      and described == asked
+      and reported == judged
+      and with_trim == options.trim
   }
 
   claim before sheet.draw(drawn, reported, number) {
@@ -165,7 +169,7 @@ fn run(options: Options) -> Outcome {
   }
 
   survey = surveys.run(experiment, options.plates, options.tolerance)
-  summary = report.summary(experiment, survey)
+  summary = report.summary(experiment, survey, options.trim)
   if options.out is some(file) {
     svg = sheet.draw(experiment, survey, options.show else survey.worst().plate_number)
     write_both(svg, file.path(), summary)

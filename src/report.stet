@@ -1,8 +1,10 @@
 // The verdict and the figures behind it, in words.
+import ./layouts { Layout }
 import ./names
 import ./percent { Percent }
 import ./simulation { Experiment }
 import ./surveys { Survey, Worst }
+import ./trimming
 
 pub fn verdict(survey: Survey) -> Text {
   plates = survey.plate_count.with_noun("plate", "plates")
@@ -32,9 +34,23 @@ fn worst_line(label: Str, found: Worst?) -> Text {
   "{label.pad_end(30)}{signed(worst.error).pad_start(9)} in {place}\n"
 }
 
-pub fn summary(experiment: Experiment, survey: Survey) -> Text uses nothing {
+fn trim_line(layout: Layout, survey: Survey) -> Text {
+  match trimming.advise(layout, survey) {
+    :nothing_missed => "Sample wells to give up: none\n"
+    :controls_missed(wells) => {
+      "Giving up wells can't help, since these controls missed: {names.write_blocks(wells)}\n"
+    }
+    :give_up(wells) => {
+      samples = layout.plate.well_count() - layout.controls.size - layout.unused.size
+      "Sample wells to give up ({wells.size} of {samples}): {names.write_blocks(wells)}\n"
+    }
+  }
+}
+
+pub fn summary(experiment: Experiment, survey: Survey, with_trim: Bool) -> Text uses nothing {
   "{verdict(survey)}\n{conditions(experiment)}\n"
     + worst_line("Worst error before correction", survey.worst_raw)
     + worst_line("Worst residual, edge wells", survey.worst_edge)
     + worst_line("Worst residual, inner wells", survey.worst_inner)
+    + if with_trim { trim_line(experiment.layout, survey) } else { "" }
 }

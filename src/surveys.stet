@@ -14,6 +14,7 @@ pub data Survey {
   plate_count: PlateCount,
   tolerance: Tolerance,
   failed_plates: Int = 0,
+  missed: List<Well> = [],  // Row by row, the wells that were beyond the tolerance on any plate.
   worst_raw: Worst? = none,
   worst_edge: Worst? = none,   // This is none if the whole rim is unused.
   worst_inner: Worst? = none,  // A plate with only two rows or columns has no inner wells.
@@ -96,14 +97,21 @@ pub fn run(experiment: Experiment, plate_count: PlateCount, tolerance: Tolerance
 
   plate = experiment.layout.plate
   var survey = Survey { plate_count, tolerance }
+  var has_missed = List.filled(plate.well_count(), false)
   for done in 0..plate_count {
     plate_number = done + 1
     maps = experiment.simulate(plate_number)
-    if maps.corrected.any(reading => is_miss(reading, tolerance)) { survey.failed_plates += 1 }
+    if maps.corrected.any(reading => is_miss(reading, tolerance)) {
+      survey.failed_plates += 1
+      for index, reading in maps.corrected {
+        if is_miss(reading, tolerance) { has_missed[index] = true }
+      }
+    }
 
     survey.note_worst(plate, plate_number, maps)
   }
 
+  survey.missed = plate.wells().filter(well => has_missed[plate.index_of(well)])
   survey
 }
 
