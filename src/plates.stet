@@ -89,5 +89,12 @@ pub fn Plate.wells(self) -> List<Well> {
     well.row < @rows and well.column < @columns and well.row * @columns + well.column == index
   }
 
-  List.filled_by(@well_count(), index => @well_at(index))
+  // This runs for every simulated plate, so it avoids the division in `well_at`.
+  var wells = List<Well>()
+  wells.reserve(@well_count())
+  for row in 0..@rows {
+    for column in 0..@columns { wells.push(Well { row, column }) }
+  }
+
+  wells
 }

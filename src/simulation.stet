@@ -37,9 +37,10 @@ fn Experiment.readings(self, number: Int) -> List<F64> {
   plate = @layout.plate
   pattern = drift_pattern(plate, @seed, number)
   kept_at_edge = 1.0 - percent.to_float(@edge_loss) / 100.0
+  wells = plate.wells()
   List.filled_by(pattern.size, index => {
     drifted = percent.to_float(true_signal) + percent.to_float(@drift) * pattern[index]
-    if plate.is_edge(plate.well_at(index)) { drifted * kept_at_edge } else { drifted }
+    if plate.is_edge(wells[index]) { drifted * kept_at_edge } else { drifted }
   })
 }
 
