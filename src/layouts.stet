@@ -154,7 +154,7 @@ fn wells_in(blocks: [Block]) -> Set<Well> {
 
 // A well that's in several blocks is one control, and the order of the blocks doesn't matter.
 pub fn from_blocks(plate: Plate, blocks: [Block]) -> Layout {
-  claim if succeeds { result.plate == plate }
+  claim if succeeds { result.plate == plate and result.unused.is_empty() }
   claim if succeeds {
     every well: Well { result.controls.has(well) == is_named(well, blocks) }
   }
@@ -174,6 +174,23 @@ pub fn from_blocks(plate: Plate, blocks: [Block]) -> Layout {
 
 // Returns the same controls, with these wells unused and every other in use.
 pub fn Layout.with_unused(self, blocks: [Block]) -> Layout {
+  claim if succeeds { result.plate == @plate and result.controls == @controls }
+  claim if succeeds {
+    every well: Well { result.unused.has(well) == is_named(well, blocks) }
+  }
+
+  // It's refused for just two reasons, and a well off the plate comes first.
+  spec all_on_plate = blocks.all(block => @plate.has(block.bottom_right))
+  claim succeeds == (all_on_plate and every control in @controls { not is_named(control, blocks) })
+  claim if fails Refusal.unused_off_plate(well) { not @plate.has(well) }
+  claim if fails Refusal.unused_control(first) {
+    all_on_plate and @controls.has(first) and is_named(first, blocks) and every other in @controls {
+      if is_named(other, blocks) {
+        first.row < other.row or (first.row == other.row and first.column <= other.column)
+      }
+    }
+  }
+
   if stray_corner(@plate, blocks) is some(corner) { fail Refusal.unused_off_plate(corner) }
 
   unused = wells_in(blocks)
@@ -183,6 +200,10 @@ pub fn Layout.with_unused(self, blocks: [Block]) -> Layout {
   }
 
   Layout { plate: @plate, controls: @controls, unused }
+}
+
+pub proof fn the_rim_is_every_edge_well(plate: Plate, well: Well) {
+  claim is_named(well, names.rim(plate)) == (plate.has(well) and plate.is_edge(well))
 }
 
 // Whatever straight line is drawn, at any angle, a layout has a control off it. Otherwise the

@@ -89,6 +89,8 @@ pub fn Plate.wells(self) -> List<Well> {
     well.row < @rows and well.column < @columns and well.row * @columns + well.column == index
   }
 
+  claim every index, well in result { well == @well_at(index) }
+
   // This runs for every simulated plate, so it avoids the division in `well_at`.
   var wells = List<Well>()
   wells.reserve(@well_count())

@@ -4,7 +4,7 @@ import extra/perlin
 import ./layouts { Layout }
 import ./percent { Percent, true_signal }
 import ./planes
-import ./plates { Plate }
+import ./plates { Plate, Well }
 
 // An effect can't take away more than the whole signal.
 pub type Strength = Percent where 0 <= it <= 100
@@ -55,6 +55,21 @@ pub fn Experiment.simulate(self, number: Int) -> Maps {
   claim result.fitted.size == well_count
   claim result.corrected.size == well_count
 
+  // No well in use is left without a corrected reading to be judged by.
+  claim every well: Well {
+    if @layout.plate.has(well) and not @layout.unused.has(well) {
+      result.corrected.get(well.row * @layout.plate.columns + well.column) is some(some(_))
+    }
+  }
+
+  // A well in use has all three readings, and an unused one has none.
+  claim every at in 0..well_count {
+    spec is_unused = @layout.unused.has(@layout.plate.well_at(at))
+    (result.raw[at] is none) == is_unused
+      and (result.fitted[at] is none) == is_unused
+      and (result.corrected[at] is none) == is_unused
+  }
+
   raw = @readings(number)
   plane = planes.fit(@layout, raw)
   wells = @layout.plate.wells()
@@ -74,6 +89,58 @@ pub proof fn controls_never_change_a_reading(experiment: Experiment, layout: Lay
   claim if experiment.readings(number) returns these {
     if Experiment { ..experiment, layout }.readings(number) returns those {
       identical(these, those)
+    }
+  }
+}
+
+// `layout` differs from the experiment's only in which wells are unused.
+pub proof fn unused_wells_change_no_other_reading(
+  experiment: Experiment,
+  layout: Layout,
+  number: Int,
+  well: Well,
+) {
+  require layout.plate == experiment.layout.plate, layout.controls == experiment.layout.controls
+  require layout.plate.has(well),
+    not layout.unused.has(well),
+    not experiment.layout.unused.has(well)
+
+  spec at = layout.plate.index_of(well)
+  claim if experiment.simulate(number) returns these {
+    if Experiment { ..experiment, layout }.simulate(number) returns those {
+      these.raw[at] == those.raw[at]
+        and these.fitted[at] == those.fitted[at]
+        and these.corrected[at] == those.corrected[at]
+    }
+  }
+}
+
+pub proof fn an_unused_rim_hides_the_edge_loss(
+  experiment: Experiment,
+  edge_loss: Strength,
+  number: Int,
+) {
+  spec plate = experiment.layout.plate
+
+  require every well: Well {
+    if plate.has(well) and plate.is_edge(well) { experiment.layout.unused.has(well) }
+  }
+
+  claim if experiment.simulate(number) returns these {
+    if Experiment { ..experiment, edge_loss }.simulate(number) returns those { these == those }
+  }
+
+  if experiment.readings(number) returns these {
+    if Experiment { ..experiment, edge_loss }.readings(number) returns those {
+      prove every at in 0..plate.well_count() {
+        if not plate.is_edge(plate.well_at(at)) { identical(these[at], those[at]) }
+      }
+
+      prove every well in experiment.layout.controls {
+        identical(these[plate.index_of(well)], those[plate.index_of(well)])
+      }
+
+      planes.only_the_controls_are_fitted(experiment.layout, these, those)
     }
   }
 }
