@@ -39,6 +39,15 @@ spec fn every_well_in_use_passes(
   }
 }
 
+pub spec fn is_off(corrected: [Percent?], index: Int, tolerance: Tolerance) -> Bool {
+  corrected.get(index) is some(some(reading))
+    and not (100 - tolerance <= reading <= 100 + tolerance)
+}
+
+pub spec fn misses(plate: Plate, corrected: [Percent?], well: Well, tolerance: Tolerance) -> Bool {
+  plate.has(well) and is_off(corrected, well.row * plate.columns + well.column, tolerance)
+}
+
 // The worst is at least as far from the true signal as this reading is.
 spec fn is_as_bad(found: Worst?, reading: Percent) -> Bool {
   found is some(worst)
@@ -95,10 +104,30 @@ pub fn run(experiment: Experiment, plate_count: PlateCount, tolerance: Tolerance
 
   claim result.passed() == not result.shows_a_miss()
 
+  // Every plate was simulated to its end, which lets a proof compare two surveys.
+  claim every done in 0..plate_count { experiment.simulate(done + 1) returns _ }
+
+  // The wells that missed are exactly those that were ever beyond the tolerance.
+  claim result.passed() == result.missed.is_empty()
+  claim every well: Well {
+    result.missed.has(well) == any done in 0..plate_count {
+      misses(experiment.layout.plate, experiment.simulate(done + 1).corrected, well, tolerance)
+    }
+  }
+
   plate = experiment.layout.plate
   var survey = Survey { plate_count, tolerance }
   var has_missed = List.filled(plate.well_count(), false)
   for done in 0..plate_count {
+    invariant every earlier in 0..done { experiment.simulate(earlier + 1) returns _ }
+    invariant has_missed.size == plate.well_count()
+    invariant survey.passed() == not has_missed.has(true)
+    invariant every at in 0..has_missed.size {
+      has_missed[at] == any earlier in 0..done {
+        is_off(experiment.simulate(earlier + 1).corrected, at, tolerance)
+      }
+    }
+
     plate_number = done + 1
     maps = experiment.simulate(plate_number)
     if maps.corrected.any(reading => is_miss(reading, tolerance)) {
@@ -111,8 +140,24 @@ pub fn run(experiment: Experiment, plate_count: PlateCount, tolerance: Tolerance
     survey.note_worst(plate, plate_number, maps)
   }
 
-  survey.missed = plate.wells().filter(well => has_missed[plate.index_of(well)])
+  survey.missed = marked_wells(plate, has_missed)
   survey
+}
+
+fn marked_wells(plate: Plate, is_marked: [Bool]) -> List<Well> {
+  require is_marked.size == plate.well_count()
+
+  claim result.is_empty() == not is_marked.has(true)
+  claim every well: Well {
+    result.has(well) == (plate.has(well) and is_marked[well.row * plate.columns + well.column])
+  }
+
+  wells = plate.wells()
+  prove every well: Well {
+    if plate.has(well) { wells[plate.index_of(well)] == well }
+  }
+
+  wells.filter(well => is_marked[plate.index_of(well)])
 }
 
 fn Survey.note_worst(edit self, plate: Plate, plate_number: Int, maps: Maps) {
