@@ -129,13 +129,7 @@ fn wells_in(blocks: [Block]) -> Set<Well> {
 
   var wells = Set<Well>()
   for at, block in blocks {
-    invariant every well: Well { wells.has(well) == is_named(well, blocks[..at]) }
-
     for row in block.top_left.row..=block.bottom_right.row {
-      invariant every well: Well {
-        wells.has(well) == (is_named(well, blocks[..at]) or (is_in(well, block) and well.row < row))
-      }
-
       for column in block.top_left.column..=block.bottom_right.column {
         invariant every well: Well {
           wells.has(well)

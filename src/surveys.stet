@@ -120,7 +120,6 @@ pub fn run(experiment: Experiment, plate_count: PlateCount, tolerance: Tolerance
   var has_missed = List.filled(plate.well_count(), false)
   for done in 0..plate_count {
     invariant every earlier in 0..done { experiment.simulate(earlier + 1) returns _ }
-    invariant has_missed.size == plate.well_count()
     invariant survey.passed() == not has_missed.has(true)
     invariant every at in 0..has_missed.size {
       has_missed[at] == any earlier in 0..done {

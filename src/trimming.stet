@@ -54,6 +54,7 @@ pub proof fn the_advice_is_enough_and_all_needed(
 
   if surveys.run(experiment, plate_count, tolerance) returns first {
     if surveys.run(retried, plate_count, tolerance) returns second {
+      // The second survey's misses are the first's, less the wells that were given up.
       prove every well: Well {
         second.missed.has(well) == (first.missed.has(well) and not trimmed.unused.has(well))
       } by {
@@ -76,7 +77,6 @@ pub proof fn the_advice_is_enough_and_all_needed(
       if advise(experiment.layout, first) is :controls_missed(wells)
           and wells.first() is some(control) {
         prove wells.has(control)
-        prove trimmed.controls.has(control)
         prove second.missed.has(control)
       }
     }
