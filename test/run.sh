@@ -43,5 +43,14 @@ expect_exit 3 sh -c '"$@" 2> /dev/full' sh "$PROGRAM" --plate 96 --controls A1:B
 expect_exit 1 "$PROGRAM" --plate 300x400 --controls A1:B2 $effects --plates 10 --out large.svg
 expect_text large.svg '<title>KN400 '
 
+# On such a plate too, the list from --trim can be given back to --unused.
+large='--plate 300x400 --controls B2,B399,KM2 --unused rim --drift 5 --edge 2 --tolerance 1 --plates 10'
+expect_exit 1 "$PROGRAM" $large --trim
+expect_text out ' of 118601): '
+expect_exit 0 "$PROGRAM" $large --trim --unused "$(sed -n '$s/.*): //p' out)" --out large.svg
+expect_text out 'Sample wells to give up: none'
+expect_text large.svg '<title>KN400 unused<'
+python3 -c 'from xml.etree import ElementTree; ElementTree.parse("large.svg")'
+
 expect_exit 0 "$PROGRAM" --help
 expect_text out usage
