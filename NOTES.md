@@ -1,19 +1,21 @@
 # Notes
 
 ## Open questions about the spec
-None.
+- **Should `--colours` allow a scale that runs from dark to light?** Its ticket doesn't rule one out, but SPEC.md says that a higher reading is never lighter (rule 4). For now that rule wins, so `--colours 000000,ffffff` is refused. So are the rare pairs that are too close in lightness to blend smoothly without breaking it.
 
 ## Rules that must always hold
 1. A well's index maps to one row and column and back again, for any plate size.
 2. A well is an edge well exactly when its row or column is first or last, whichever wells are unused.
 3. A layout whose controls are all in one line is refused before any simulation, and no other layout is refused for that reason.
-4. The heat map's colour for a higher reading is never lighter than for a lower one.
+4. The heat map's colour for a higher reading is never lighter than for a lower one, whatever `--colours` gives.
 5. A layout passes exactly when every well in use, on every simulated plate, is within the tolerance. One bad well in use fails it, even a control.
 6. The plane is the best fit to the controls alone, so a plate that's merely tilted is corrected completely.
 7. The same options give the same plates, verdict and picture.
 8. Leaving a well unused changes no other well's readings, and what it would have read affects nothing in the report or the picture. So with the rim unused, `--edge` changes only its own printed figure.
 9. If the sample wells that `--trim` lists are added to `--unused`, the layout passes. If any one of them is left in use, it fails.
-10. Without `--unused` and `--trim`, every report and picture is as it was before those options existed.
+10. Without `--unused`, `--trim` and `--colours`, every report and picture is as it was before those options existed.
+11. `--colours` changes no reading, no word of the report and no verdict.
+12. A well in use always has the colour that the legend gives for its reading.
 
 ## Other rules
 - The plane is subtracted, and not divided out. So the verdict says whether bias is removed, and not whether enough signal is left.
@@ -30,7 +32,11 @@ None.
 - A well missed if it's in use and was beyond the tolerance on any simulated plate. `--trim` lists the controls that missed if any did, or else the sample wells that missed, or else says `none`. It changes nothing but the report's last line.
 - Those lists go row by row, from left to right. Neighbours in a row become one block, and a block never spans rows. The counts of unused and sample wells have no commas.
 - The three maps share one colour scale, which is centred on 100%, and reaches at least 1% each way. It's fitted to the wells in use on the plate that's drawn, so colours can't be compared between pictures.
-- In all three maps an unused well is a dashed ring on a grey square, and is never crossed. Pointing at it shows `A1 unused`, and the key explains it when there is one. The blended background and the caption's count come from wells in use alone.
+- Lighter means a higher relative luminance, as WCAG defines it. So `--colours ffff00,0000ff` is accepted, although its blue rises. In the usual colours, and between two of which HIGH has no more red, green or blue than LOW, no channel rises either.
+- `--colours` gives 128 shades, from exactly LOW to exactly HIGH. They're mixed as light, and spaced so that their lightness falls evenly. Neighbours may be the same if the ends are close.
+- Where rounding to hex would make a shade lighter than the one before, the inner shades are moved by the least that prevents it, and by at most 8 of 255 in each channel. If that isn't enough, the pair is refused as too close in lightness.
+- Once the layout has been accepted, `--colours` is refused before any simulation for, in this order: anything but two items, the first item that isn't a colour, the same colour twice, a HIGH that's lighter than LOW, and a pair that's too close in lightness.
+- In all three maps an unused well is a dashed ring on a grey square, whatever `--colours` gives, and is never crossed. Pointing at it shows `A1 unused`, and the key explains it when there is one. The blended background and the caption's count come from wells in use alone.
 - The picture is saved whether the layout passes or fails, and replaces any file of that name. A refused layout saves nothing.
 - An `--out` that leads where standard output goes is the same as `-`. That covers /dev/stdout, a link to it, and the file that standard output is redirected to.
 - A plate may have up to 2^48 wells, the most that a list can hold. Memory runs out long before that, with exit code 102: drawing a million wells takes about 1 GB.
