@@ -72,7 +72,7 @@ pub fn draw(plate: Plate, readings: [Percent?], scale: Scale, tiles_per_well: Si
 
   var paths = List<Html>()
   for shade, outline in outlines {
-    if not outline.is_empty() { paths.push(tile_path(palette.shade_color(shade), outline)) }
+    if not outline.is_empty() { paths.push(tile_path(scale.ramp.color(shade), outline)) }
   }
 
   if not unused.is_empty() { paths.push(tile_path(palette.unused_color, unused)) }

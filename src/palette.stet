@@ -1,4 +1,4 @@
-// The heat maps' colours: pale yellow for a low reading, through teal, to navy for a high one.
+// The heat maps' colours, which run from light for a low reading to dark for a high one.
 import shading { srgb }
 import ./percent { Percent }
 
@@ -14,7 +14,7 @@ spec fn is_no_lighter(color: Color, than: Color) -> Bool {
   color.red <= than.red and color.green <= than.green and color.blue <= than.blue
 }
 
-// Each channel has to fall from one stop to the next.
+// Pale yellow, through teal, to navy. Each channel has to fall from one stop to the next.
 const stops: [u32] = [0xfffbd6, 0xb9e4c0, 0x56b8b4, 0x2482a6, 0x1c4a86, 0x0d1745]
 
 pub const darkest = 127
@@ -28,26 +28,29 @@ fn blend_stops(shade: Int) -> Color {
   Color { red, green, blue }
 }
 
-const ramp: List<Color> = List.filled_by(darkest + 1, shade => blend_stops(shade))
+// The colour of each shade.
+pub type Ramp { colors: List<Color> }
 
-pub fn shade_color(shade: Shade) -> Color { ramp[shade] }
+pub const usual_ramp = Ramp { colors: List.filled_by(darkest + 1, shade => blend_stops(shade)) }
 
-// No shade is anywhere near grey, so an unused well can't be mistaken for a reading.
+pub fn Ramp.color(self, shade: Shade) -> Color { @colors[shade] }
+
+// No usual shade is anywhere near grey, so an unused well can't be mistaken for a reading.
 pub const unused_color = Color { red: 0xc8, green: 0xc8, blue: 0xc8 }
 
-proof fn the_ramp_darkens(from: Shade, to: Shade) {
+proof fn the_usual_ramp_darkens(from: Shade, to: Shade) {
   require from <= to
 
-  claim is_no_lighter(ramp[to], ramp[from])
+  claim is_no_lighter(usual_ramp.colors[to], usual_ramp.colors[from])
 
   if from < to {
-    prove is_no_lighter(ramp[to], ramp[to - 1])
-    the_ramp_darkens(from, to - 1)
+    prove is_no_lighter(usual_ramp.colors[to], usual_ramp.colors[to - 1])
+    the_usual_ramp_darkens(from, to - 1)
   }
 }
 
-// The readings that get the lightest and the darkest colour.
-pub data Scale { low: Percent, high: Percent } where low < high
+// `low` and `high` are the readings that get the ramp's lightest and darkest colour.
+pub data Scale { low: Percent, high: Percent, ramp: Ramp = usual_ramp } where low < high
 
 pub fn Scale.shade(self, reading: Percent) -> Shade {
   claim if reading <= @low { result == 0 }
@@ -60,12 +63,12 @@ pub fn Scale.shade(self, reading: Percent) -> Shade {
   Shade(above_low * (darkest + 1) / span)
 }
 
-pub fn Scale.color(self, reading: Percent) -> Color { shade_color(@shade(reading)) }
+pub fn Scale.color(self, reading: Percent) -> Color { @ramp.color(@shade(reading)) }
 
 pub proof fn a_higher_reading_is_never_lighter(scale: Scale, lower: Percent, higher: Percent) {
-  require lower <= higher
+  require lower <= higher, scale.ramp == usual_ramp
 
   claim is_no_lighter(scale.color(higher), scale.color(lower))
 
-  the_ramp_darkens(scale.shade(lower), scale.shade(higher))
+  the_usual_ramp_darkens(scale.shade(lower), scale.shade(higher))
 }

@@ -16,7 +16,7 @@ fn linear(channel: u8) -> F64 {
 
 test "each shade is darker than the one before" {
   for shade in 1..=darkest {
-    expect luminance(shade_color(shade)) < luminance(shade_color(shade - 1))
+    expect luminance(usual_ramp.color(shade)) < luminance(usual_ramp.color(shade - 1))
   }
 }
 
@@ -25,7 +25,10 @@ test "a scale uses every shade" {
   expect shades.size == darkest + 1
 }
 
-test "a higher reading is never lighter" (any_scale: Scale, a: Percent, b: Percent) {
+data Span { low: Percent, high: Percent } where low < high
+
+test "a higher reading is never lighter" (span: Span, a: Percent, b: Percent) {
+  any_scale = Scale { low: span.low, high: span.high }
   expect luminance(any_scale.color(max(a, b))) <= luminance(any_scale.color(min(a, b)))
 }
 
@@ -33,7 +36,7 @@ fn spread(color: Color) -> Int {
   max(color.red, max(color.green, color.blue)) - min(color.red, min(color.green, color.blue))
 }
 
-test "an unused well is grey, and no shade is close to grey" {
+test "an unused well is grey, and no usual shade is close to grey" {
   expect spread(unused_color) == 0
-  expect ramp.all(color => spread(color) >= 30)
+  expect usual_ramp.colors.all(color => spread(color) >= 30)
 }

@@ -50,7 +50,7 @@ fn unused_key(left: Int) -> Html {
 
 fn legend(scale: Scale, tolerance: Tolerance, has_unused: Bool) -> Html {
   swatches: List<Html> = List.filled_by(palette.darkest + 1, shade => {
-    fill = "{palette.shade_color(shade)}"
+    fill = "{scale.ramp.color(shade)}"
     "<rect x='{shade * shade_width}' width='{shade_width}' height='20' fill='{fill}'/>"
   })
 
