@@ -1,5 +1,6 @@
 // The heat maps' colours, which run from light for a low reading to dark for a high one.
-import shading { srgb }
+import colors { srgb_to_linear }
+import shading { Rgb, srgb }
 import ./percent { Percent }
 
 // sRGB bytes, exactly as they're written in the picture.
@@ -7,6 +8,27 @@ pub data Color { red: u8, green: u8, blue: u8 }
 
 pub Color is Shown {
   fn text(self) -> Text { "#{@red.hex(2)}{@green.hex(2)}{@blue.hex(2)}" }
+}
+
+fn Color.to_light(self) -> Rgb { srgb(u32(Int(@red) * 0x10000 + Int(@green) * 0x100 + @blue)) }
+
+fn Color.from_light(light: Rgb) -> Color {
+  [red, green, blue, _] = light.opaque().to_packed().le_bytes()
+  Color { red, green, blue }
+}
+
+// The light that each value of a channel gives. These are whole numbers, so that comparing two
+// luminances is exact.
+const full_light = 1_000_000_000_000
+
+const channel_light: List<Int> = List.filled_by(256, value => {
+  light = srgb_to_linear(F64(value) / 255.0) * F64(full_light)
+  light.round().to_int() else panic("a channel's light is finite")
+})
+
+// How light a colour is: its relative luminance, with WCAG's weights.
+fn Color.luminance(self) -> Int {
+  2126 * channel_light[@red] + 7152 * channel_light[@green] + 722 * channel_light[@blue]
 }
 
 // No channel is brighter, so the colour is no lighter by any measure, or to a colour-blind eye.
@@ -23,17 +45,92 @@ pub type Shade = Int where 0 <= it <= darkest
 fn blend_stops(shade: Int) -> Color {
   position = F32(shade * (stops.size - 1)) / F32(darkest)
   before = min(shade * (stops.size - 1) / darkest, stops.size - 2)
-  blend = srgb(stops[before]).mix(srgb(stops[before + 1]), position - F32(before))
-  [red, green, blue, _] = blend.opaque().to_packed().le_bytes()
-  Color { red, green, blue }
+  Color.from_light(srgb(stops[before]).mix(srgb(stops[before + 1]), position - F32(before)))
 }
 
 // The colour of each shade.
-pub type Ramp { colors: List<Color> }
+pub type Ramp { shades: List<Color> }
 
-pub const usual_ramp = Ramp { colors: List.filled_by(darkest + 1, shade => blend_stops(shade)) }
+pub const usual_ramp = Ramp { shades: List.filled_by(darkest + 1, shade => blend_stops(shade)) }
 
-pub fn Ramp.color(self, shade: Shade) -> Color { @colors[shade] }
+pub fn Ramp.color(self, shade: Shade) -> Color { @shades[shade] }
+
+fn distance(a: Color, b: Color) -> Int {
+  (Int(a.red) - b.red).abs() + (Int(a.green) - b.green).abs() + (Int(a.blue) - b.blue).abs()
+}
+
+// Enough for a share of the light to be as exact as an F32 can make it.
+const halvings = 24
+
+// Mixes the two as light, so that the luminance never turns back. Even shares of light would make a
+// dim channel jump, so this searches for the share that's the right distance along.
+fn blend_ends(low: Color, high: Color, shade: Int) -> Color {
+  wanted = (distance(low, high) * shade + darkest / 2) / darkest
+  (from, to) = (low.to_light(), high.to_light())
+  var too_little: F32 = 0.0, enough: F32 = 1.0
+  for _ in 0..halvings {
+    share = (too_little + enough) / 2.0
+    reached = distance(low, Color.from_light(from.mix(to, share)))
+    if reached < wanted { too_little = share } else { enough = share }
+  }
+
+  Color.from_light(from.mix(to, enough))
+}
+
+fn values_near(value: u8, reach: Int) -> List<u8> {
+  List.filled_by(2 * reach + 1, step => value - reach + step).filter_map(near => u8.of(near))
+}
+
+// Returns the lightest colour within `reach` of `ideal` in each channel that's no lighter than
+// `before`. The lightest leaves the most room for the shades that follow.
+fn nudge(ideal: Color, reach: Int, before: Color) -> Color? {
+  greens = values_near(ideal.green, reach)
+  blues = values_near(ideal.blue, reach)
+  var best: Color? = none
+  for red in values_near(ideal.red, reach) {
+    for green in greens {
+      for blue in blues {
+        color = Color { red, green, blue }
+        if color.luminance() > before.luminance() { continue }
+        if best is some(found) and found.luminance() >= color.luminance() { continue }
+        best = color
+      }
+    }
+  }
+
+  best
+}
+
+// Returns none if the shades can't stay within `reach` of the blend without getting lighter.
+fn ramp_within(low: Color, high: Color, reach: Int) -> Ramp? {
+  var shades: List<Color> = [low]
+  for shade in 1..darkest {
+    shades.push(try nudge(blend_ends(low, high, shade), reach, shades[shade - 1]))
+  }
+
+  if high.luminance() > shades[darkest - 1].luminance() { return none }
+  shades.push(high)
+  Ramp { shades }
+}
+
+// Where one channel rises as another falls, rounding to bytes can make a shade lighter than the one
+// before. Shades are nudged to prevent that, but any further than this would show as stripes.
+const max_nudge = 8
+
+// Why no ramp can run between two colours.
+pub type Misfit = same_color | gets_lighter | too_close
+
+// Returns a ramp that blends from exactly `low` to exactly `high`, and never gets lighter.
+pub fn Ramp.between(low: Color, high: Color) -> Ramp {
+  if low == high { fail Misfit.same_color }
+  if high.luminance() > low.luminance() { fail Misfit.gets_lighter }
+
+  for reach in 0..=max_nudge {
+    if ramp_within(low, high, reach) is some(ramp) { return ramp }
+  }
+
+  fail Misfit.too_close
+}
 
 // No usual shade is anywhere near grey, so an unused well can't be mistaken for a reading.
 pub const unused_color = Color { red: 0xc8, green: 0xc8, blue: 0xc8 }
@@ -41,10 +138,10 @@ pub const unused_color = Color { red: 0xc8, green: 0xc8, blue: 0xc8 }
 proof fn the_usual_ramp_darkens(from: Shade, to: Shade) {
   require from <= to
 
-  claim is_no_lighter(usual_ramp.colors[to], usual_ramp.colors[from])
+  claim is_no_lighter(usual_ramp.shades[to], usual_ramp.shades[from])
 
   if from < to {
-    prove is_no_lighter(usual_ramp.colors[to], usual_ramp.colors[to - 1])
+    prove is_no_lighter(usual_ramp.shades[to], usual_ramp.shades[to - 1])
     the_usual_ramp_darkens(from, to - 1)
   }
 }

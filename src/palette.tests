@@ -38,5 +38,103 @@ fn spread(color: Color) -> Int {
 
 test "an unused well is grey, and no usual shade is close to grey" {
   expect spread(unused_color) == 0
-  expect usual_ramp.colors.all(color => spread(color) >= 30)
+  expect usual_ramp.shades.all(color => spread(color) >= 30)
+}
+
+fn color_of(packed: u32) -> Color {
+  [_, red, green, blue] = packed.be_bytes()
+  Color { red, green, blue }
+}
+
+fn channels(color: Color) -> [Int; 3] { [color.red, color.green, color.blue] }
+
+fn shades_between(low: Color, high: Color) -> List<Color> {
+  ramp = Ramp.between(low, high)
+  List.filled_by(128, shade => ramp.color(shade))
+}
+
+test "from white to black, the shades are evenly spaced greys" {
+  for shade, color in shades_between(color_of(0xffffff), color_of(0x000000)) {
+    expect spread(color) == 0
+    expect (255.0 * F64(127 - shade) / 127.0 - F64(color.red)).abs() < 1.0
+  }
+}
+
+fn largest_step(shades: [Color]) -> Int {
+  var largest = 0
+  for at in 1..shades.size {
+    (from, to) = (channels(shades[at - 1]), channels(shades[at]))
+    for channel in 0..3 { largest = max(largest, (to[channel] - from[channel]).abs()) }
+  }
+
+  largest
+}
+
+fn expect_smooth_and_never_lighter(low: Color, high: Color, max_step: Int) {
+  shades = shades_between(low, high)
+  expect shades.first() == low and shades.last() == high
+  expect largest_step(shades) <= max_step
+  for at in 1..shades.size { expect luminance(shades[at]) <= luminance(shades[at - 1]) }
+}
+
+// In all but the first three, some channel rises. The last three are nearly as light at both ends.
+table Pair       | low: u32 | high: u32 | max_step: Int {
+  cream_brown    | 0xfff5eb | 0x7f2704  | 5
+  blues          | 0xf7fbff | 0x08306b  | 5
+  one_step_apart | 0x808080 | 0x80807f  | 1
+  yellow_purple  | 0xfde725 | 0x440154  | 7
+  yellow_blue    | 0xffff00 | 0x0000ff  | 7
+  red_blue       | 0xff0000 | 0x0000ff  | 9
+  blue_red       | 0x1f77b4 | 0xd62728  | 7
+  grey_red       | 0x808080 | 0xff0000  | 10
+  red_grey       | 0xff0000 | 0x7f7f7f  | 16
+}
+
+test "a ramp runs smoothly between its exact ends, and is refused the other way round" {
+  pair = each(Pair.all)
+  expect_smooth_and_never_lighter(color_of(pair.low), color_of(pair.high), pair.max_step)
+  expect Ramp.between(color_of(pair.high), color_of(pair.low)) fails :gets_lighter
+}
+
+expect Ramp.between(color_of(0x08306b), color_of(0x08306b)) fails :same_color
+expect Ramp.between(color_of(0xff0000), color_of(0x009400)) fails :too_close
+
+fn expect_ramp_unless_equally_light(a: Color, b: Color) {
+  if a == b { return }
+  (low, high) = if luminance(a) > luminance(b) { (a, b) } else { (b, a) }
+  expect Ramp.between(high, low) fails :gets_lighter
+
+  // The ends are at most 765 apart, which is 7 a step, and each of two shades may be nudged by 8.
+  expect_smooth_and_never_lighter(low, high, max_step: 7 + 2 * 8) catch :too_close {
+    // WCAG's contrast runs from 1 to 21.
+    contrast = (luminance(low) + 0.05) / (luminance(high) + 0.05)
+    expect contrast < 1.05
+  }
+}
+
+test "any two colours have a ramp from the lighter, unless they're all but equally light" (
+  a: Color,
+  b: Color,
+) {
+  expect_ramp_unless_equally_light(a, b)
+}
+
+test "red has a ramp to or from each green, apart from those that are as light as it is" {
+  green = Color { red: 0, green: u8(each(0x90..0x99)), blue: 0 }
+  expect_ramp_unless_equally_light(color_of(0xff0000), green)
+}
+
+test "if no channel rises between the ends, there's a ramp, and none rises along it" (
+  a: Color,
+  b: Color,
+) {
+  if a == b { return }
+  low = Color { red: max(a.red, b.red), green: max(a.green, b.green), blue: max(a.blue, b.blue) }
+  high = Color { red: min(a.red, b.red), green: min(a.green, b.green), blue: min(a.blue, b.blue) }
+  expect_smooth_and_never_lighter(low, high, max_step: 7)
+
+  shades = shades_between(low, high).map(channels)
+  for at in 1..shades.size {
+    expect [0, 1, 2].all(c => shades[at][c] <= shades[at - 1][c])
+  }
 }
