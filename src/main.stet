@@ -4,8 +4,10 @@ import system
 import unix { Stderr }
 import ./layouts { Layout, Refusal }
 import ./names { well_name }
+import ./palette { Ramp, usual_ramp }
 import ./plates { Plate }
 import ./report
+import ./scheme
 import ./sheet
 import ./simulation { Experiment, Strength }
 import ./surveys { PlateCount, Tolerance }
@@ -24,9 +26,11 @@ data Options {
   trim: Bool,                 // also say which sample wells to give up, so that the layout passes
   out: cli.FileOrDash?,       // where to save the heat maps as SVG, or - to print them
   show: PlateNumber?,         // which plate to draw, in place of the one with the worst residual
+  colours: Text?,             // the scale's ends in hex, lighter first, such as fff5eb,7f2704
 }
   where (show else 1) <= plates, "--show is above --plates",
-    show is none or out is not none, "--show needs --out"
+    show is none or out is not none, "--show needs --out",
+    colours is none or out is not none, "--colours needs --out"
 
 type PlateNumber = Int where it >= 1
 type ControlLists = List<Text> where it.size > 0
@@ -39,6 +43,7 @@ Options is cli.Cli {
   edge as "--edge PERCENT"
   tolerance as "--tolerance PERCENT"
   out as "-o --out FILE"
+  colours as "--colours LOW,HIGH"
 }
 
 table Outcome | exit_code: u8 {
@@ -74,6 +79,11 @@ fn read_layout(plate: Plate, controls: Str, unused: [Text]) -> Layout {
   }
 
   layout.with_unused(unused_blocks) catch e { fail Refused { reason: explain(e, plate) } }
+}
+
+fn read_ramp(colours: Str?) -> Ramp {
+  text = colours else return usual_ramp
+  scheme.read(text) catch e { fail Refused { reason: "--colours: {e.reason}" } }
 }
 
 // A picture on standard output has to be alone there, whatever name leads to it.
@@ -140,7 +150,7 @@ fn run(options: Options) -> Outcome {
       and with_trim == options.trim
   }
 
-  claim before sheet.draw(drawn, reported, number) {
+  claim before sheet.draw(drawn, reported, number, _) {
     last surveys.run(asked, _, _) returned judged
       and drawn == asked
       and reported == judged
@@ -161,6 +171,7 @@ fn run(options: Options) -> Outcome {
   }
 
   layout = read_layout(options.plate, options.controls.join(","), options.unused)
+  ramp = read_ramp(options.colours)
   experiment = Experiment {
     layout,
     drift: options.drift,
@@ -171,7 +182,7 @@ fn run(options: Options) -> Outcome {
   survey = surveys.run(experiment, options.plates, options.tolerance)
   summary = report.summary(experiment, survey, options.trim)
   if options.out is some(file) {
-    svg = sheet.draw(experiment, survey, options.show else survey.worst().plate_number)
+    svg = sheet.draw(experiment, survey, options.show else survey.worst().plate_number, ramp)
     write_both(svg, file.path(), summary)
   } else {
     io.write_stdout(summary)

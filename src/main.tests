@@ -398,3 +398,110 @@ test "--trim adds a last line, and changes nothing else" with scenarios {
     expect trimmed.stderr.strip_prefix(plain.stderr) is some(rest) and rest.lines().size == 1
   })
 }
+
+fn saved_picture() -> pictures.Picture {
+  pictures.read(read_file("maps.svg") else panic("it was saved"))
+}
+
+const readme_example = "--plate 96 --controls B3,B10,G3,G10 --drift 5 --edge 2 --tolerance 5"
+
+test "--colours gives the two ends of the legend's bar" with scenarios {
+  with_tool(() => {
+    report = """
+      PASS: every residual on 1,000 plates stayed within ±5.00%
+      8x12 plate, 4 controls, drift up to ±5.00%, edge loss 2.00%, seed 1
+      Worst error before correction    -6.89% in G1 of plate 101
+      Worst residual, edge wells       -4.56% in H12 of plate 870
+      Worst residual, inner wells      -1.51% in G11 of plate 990
+
+      """
+
+    expect run_command("{readme_example} --colours fff5eb,7f2704 --out maps.svg")
+      == CommandResult { stdout: report }
+
+    bar = saved_picture().legend.bar
+    expect bar.first() == [0xff, 0xf5, 0xeb] and bar.last() == [0x7f, 0x27, 0x04]
+    expect Set.of(bar).size == 128
+  })
+}
+
+test "--colours goes with --unused, --trim and --show" with scenarios {
+  with_tool(() => {
+    report = """
+      FAIL: 4 of 1,000 plates had a residual beyond ±3.50%
+      8x12 plate, 12 controls, 36 unused, drift up to ±10.00%, edge loss 15.00%, seed 1
+      Worst error before correction    -9.98% in G2 of plate 101
+      Worst residual, inner wells      +3.69% in E7 of plate 104
+      Sample wells to give up (10 of 48): C6:C7,D6:D7,E6:E7,F6:F7,G6:G7
+
+      """
+
+    command = "{buffered_rim} --edge 15 --tolerance 3.5 --trim --out maps.svg --show 101"
+    expect run_command("{command} --colours '#F7FBFF,#08306b'")
+      == CommandResult { exit_code: 1, stdout: report }
+
+    bar = saved_picture().legend.bar
+    expect bar.first() == [0xf7, 0xfb, 0xff] and bar.last() == [0x08, 0x30, 0x6b]
+  })
+}
+
+test "a well at the scale's low end is exactly LOW" with scenarios {
+  with_tool(() => {
+    report = """
+      FAIL: 1 of 1 plate had a residual beyond ±5.00%
+      4x6 plate, 3 controls, drift up to ±0.00%, edge loss 10.00%, seed 1
+      Worst error before correction   -10.00% in A1 of plate 1
+      Worst residual, edge wells      -10.00% in A1 of plate 1
+      Worst residual, inner wells       0.00% in B2 of plate 1
+
+      """
+
+    command = "--plate 24 --controls B2,B5,C3 --drift 0 --edge 10 --tolerance 5 --plates 1"
+    expect run_command("{command} --colours 'FFFFFF, 000000' --out maps.svg")
+      == CommandResult { exit_code: 1, stdout: report }
+
+    picture = saved_picture()
+    inner = ["B2", "B3", "B4", "B5", "C2", "C3", "C4", "C5"]
+    expect picture.panels[0].discs.size == 24
+    for disc in picture.panels[0].discs {
+      expect disc.fill
+        == if inner.has(disc.name) { picture.legend.color_at(100) } else { [0xff; 3] }
+    }
+  })
+}
+
+table BadColours | value: Str             | message: Str {
+  one            | "7f2704"               | "there have to be exactly two colours, as in fff5eb,7f2704"
+  three          | "fff5eb,fd8d3c,7f2704" | "there have to be exactly two colours, as in fff5eb,7f2704"
+  empty          | ""                     | "there have to be exactly two colours, as in fff5eb,7f2704"
+  short          | "fff,000"              | "'fff' isn't six hex digits, such as 7f2704"
+  named          | "white,7f2704"         | "'white' isn't six hex digits, such as 7f2704"
+  twice          | "08306B,#08306b"       | "both colours are #08306b, and they have to differ"
+  dark_first     | "000000,ffffff"        | "#ffffff is lighter than #000000, and a higher reading is never lighter, so put the lighter colour first"
+  as_light       | "ff0000,009400"        | "#ff0000 and #009400 are too close in lightness to blend smoothly without a higher reading being lighter"
+}
+
+test "colours that can't be used are refused before any simulation, and nothing is saved"
+    with scenarios {
+  bad = each(BadColours.all)
+  with_tool(() => {
+    command = "{readme_example} --plates 1000000000000 --out maps.svg"
+    expect run_command("{command} --colours '{bad.value}'") == refusal("--colours: {bad.message}")
+    expect read_file("maps.svg") is none
+  })
+}
+
+test "--colours is refused without --out" with scenarios {
+  with_tool(() => {
+    expect run_command("{readme_example} --colours fff5eb,7f2704")
+      == refusal("--colours needs --out (see --help)")
+  })
+}
+
+test "--help describes --colours, with an example" with scenarios {
+  with_tool(() => {
+    help = run_command("--help").stdout
+    expect help.lines()
+      .any(line => line.contains("--colours LOW,HIGH") and line.contains("fff5eb,7f2704"))
+  })
+}

@@ -1,7 +1,7 @@
 // The whole picture: the verdict, one plate's three heat maps, and their legend.
 import markup
 import ./heat_map
-import ./palette { Scale }
+import ./palette { Ramp, Scale, usual_ramp }
 import ./percent { Percent, true_signal }
 import ./plates { Plate, Well }
 import ./report
@@ -18,13 +18,13 @@ const legend_mark_pitch = 20
 
 // The three maps share one scale, so that they can be compared. The true signal is in its middle,
 // and it reaches at least 1% each way, so that a flat plate looks flat.
-fn shared_scale(maps: Maps) -> Scale {
+fn shared_scale(maps: Maps, ramp: Ramp) -> Scale {
   var reach: Percent = 1
   for found in maps.raw + maps.fitted + maps.corrected {
     if found is some(reading) { reach = max(reach, (reading - true_signal).abs()) }
   }
 
-  Scale { low: true_signal - reach, high: true_signal + reach }
+  Scale { low: true_signal - reach, high: true_signal + reach, ramp }
 }
 
 fn misses(plate: Plate, corrected: [Percent?], tolerance: Tolerance) -> List<Well> {
@@ -72,10 +72,15 @@ fn legend(scale: Scale, tolerance: Tolerance, has_unused: Bool) -> Html {
 }
 
 // Returns an SVG file that shows the plate with this number.
-pub fn draw(experiment: Experiment, survey: Survey, plate_number: Int) -> Text uses nothing {
+pub fn draw(
+  experiment: Experiment,
+  survey: Survey,
+  plate_number: Int,
+  ramp: Ramp = usual_ramp,
+) -> Text uses nothing {
   layout = experiment.layout
   maps = experiment.simulate(plate_number)
-  scale = shared_scale(maps)
+  scale = shared_scale(maps, ramp)
   missed = misses(layout.plate, maps.corrected, survey.tolerance)
 
   stride = max(heat_map.width(layout.plate), min_panel_width) + margin

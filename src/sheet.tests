@@ -4,11 +4,11 @@ import ./samples { layout_of, leaving_unused }
 import ./simulation { Strength }
 
 test "the scale holds all three maps, with the true signal in its middle" {
-  expect shared_scale(Maps { raw: [93], fitted: [101], corrected: [104] })
+  expect shared_scale(Maps { raw: [93], fitted: [101], corrected: [104] }, usual_ramp)
     == Scale { low: 93, high: 107 }
-  expect shared_scale(Maps { raw: [99], fitted: [112], corrected: [87] })
+  expect shared_scale(Maps { raw: [99], fitted: [112], corrected: [87] }, usual_ramp)
     == Scale { low: 87, high: 113 }
-  expect shared_scale(Maps { raw: [100], fitted: [100], corrected: [100] })
+  expect shared_scale(Maps { raw: [100], fitted: [100], corrected: [100] }, usual_ramp)
     == Scale { low: 99, high: 101 }
 }
 
