@@ -505,3 +505,18 @@ test "--help describes --colours, with an example" with scenarios {
       .any(line => line.contains("--colours LOW,HIGH") and line.contains("fff5eb,7f2704"))
   })
 }
+
+test "--colours changes no reading, no word of the report and no verdict" (
+  tolerance: Strength,
+  seed: u64,
+) with scenarios {
+  with_tool(() => {
+    layout = "--plate 24 --controls A1,B6,D2 --unused C3 --drift 10 --edge 3 --plates 5 --trim"
+    command = "{layout} --tolerance {tolerance} --seed {seed} --out maps.svg"
+    usual = run_command(command)
+    readings = saved_picture().panels.map(panel => panel.readings())
+    expect usual.exit_code < 2
+    expect run_command("{command} --colours fde725,440154") == usual
+    expect saved_picture().panels.map(panel => panel.readings()) == readings
+  })
+}

@@ -1,4 +1,5 @@
 import ./names
+import ./palette { Color }
 import ./pictures { Disc, Fill, Panel, Picture, Tile }
 import ./samples { layout_of, leaving_unused }
 import ./simulation { Strength }
@@ -78,8 +79,20 @@ fn Drawing.experiment(self) -> Experiment {
   Experiment { layout, drift: @drift, edge_loss: @edge_loss, seed: @seed }
 }
 
-fn Drawing.picture(self) -> Picture {
-  pictures.read(draw(@experiment(), surveys.run(@experiment(), 1, @tolerance), 1))
+fn Drawing.svg(self, ramp: Ramp) -> Text {
+  draw(@experiment(), surveys.run(@experiment(), 1, @tolerance), 1, ramp)
+}
+
+fn Drawing.picture(self, ramp: Ramp = usual_ramp) -> Picture { pictures.read(@svg(ramp)) }
+
+// The usual ramp, and one between two generated colours if either order of them has one.
+fn ramps(ends: (Color, Color)) -> List<Ramp> {
+  (a, b) = ends
+  chosen = Ramp.between(a, b) catch _ {
+    Ramp.between(b, a) catch _ { return [usual_ramp] }
+  }
+
+  [usual_ramp, chosen]
 }
 
 test "the legend's bar darkens as its labels rise" (drawing: Drawing) {
@@ -95,8 +108,11 @@ test "the legend's bar darkens as its labels rise" (drawing: Drawing) {
   expect low.reading <= 99 and middle.reading == 100 and high.reading == 200 - low.reading
 }
 
-test "every well in use has the colour that the legend gives for its reading" (drawing: Drawing) {
-  picture = drawing.picture()
+test "every well in use has the colour that the legend gives for its reading" (
+  drawing: Drawing,
+  ends: (Color, Color),
+) {
+  picture = drawing.picture(each(ramps(ends)))
   [low, .., high] = picture.legend.labels else panic("both ends of the bar are labelled")
   for panel in picture.panels {
     expect panel.discs.size == drawing.experiment().layout.plate.well_count()
@@ -165,8 +181,11 @@ fn model_blend(panel: Panel, x: Int, y: Int) -> F64 {
   F64(total) / F64(weight)
 }
 
-test "the background has the legend's colour for the reading between the wells" (drawing: Drawing) {
-  picture = drawing.picture()
+test "the background has the legend's colour for the reading between the wells" (
+  drawing: Drawing,
+  ends: (Color, Color),
+) {
+  picture = drawing.picture(each(ramps(ends)))
   for panel in picture.panels {
     for tile in panel.tiles {
       if well_under(panel, tile).reading is none { continue }
@@ -179,6 +198,23 @@ test "the background has the legend's colour for the reading between the wells" 
       })
     }
   }
+}
+
+test "another ramp replaces each shade with its own, and changes nothing else" (
+  drawing: Drawing,
+  ends: (Color, Color),
+) {
+  [_, ramp] = ramps(ends) else return
+  replacements = Map.of_pairs(List.filled_by(128, shade => {
+    ("{usual_ramp.color(shade)}'", "{ramp.color(shade)}'")
+  }))
+
+  recoloured = drawing.svg(usual_ramp).split_text("fill='").map(part => {
+    start = part.first_bytes(8)
+    if replacements.get(start) is some(fill) { fill + part[8..] } else { copy part }
+  })
+
+  expect drawing.svg(ramp) == recoloured.join("fill='")
 }
 
 test "the plate that's asked for is drawn, with its own misses" (drawing: Drawing) {
