@@ -157,6 +157,17 @@ fn run(options: Options) -> Outcome {
       and number == (options.show else judged.worst().plate_number)
   }
 
+  // The picture has the colours that were asked for, and they're accepted before any simulation.
+  claim before scheme.read(text) { options.colours == text }
+  claim before surveys.run(_, _, _) { options.colours is none or scheme.read returned _ }
+  claim before sheet.draw(_, _, _, ramp) {
+    if options.colours is none {
+      ramp == usual_ramp
+    } else {
+      last scheme.read returned chosen and ramp == chosen
+    }
+  }
+
   // There's no verdict until the report has been written, and the picture if one was asked for.
   claim if succeeds {
     any report.summary returned text {

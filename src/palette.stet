@@ -31,8 +31,8 @@ fn Color.luminance(self) -> Int {
   2126 * channel_light[@red] + 7152 * channel_light[@green] + 722 * channel_light[@blue]
 }
 
-// No channel is brighter, so the colour is no lighter by any measure, or to a colour-blind eye.
-spec fn is_no_lighter(color: Color, than: Color) -> Bool {
+// Such a colour is no lighter by any measure, or to a colour-blind eye.
+spec fn has_no_brighter_channel(color: Color, than: Color) -> Bool {
   color.red <= than.red and color.green <= than.green and color.blue <= than.blue
 }
 
@@ -50,8 +50,14 @@ fn blend_stops(shade: Int) -> Color {
 
 // The colour of each shade.
 pub type Ramp { shades: List<Color> }
+  claim @shades.size == darkest + 1 and darkens(@shades)
 
-pub const usual_ramp = Ramp { shades: List.filled_by(darkest + 1, shade => blend_stops(shade)) }
+spec fn darkens(shades: [Color]) -> Bool {
+  every at in 1..shades.size { shades[at].luminance() <= shades[at - 1].luminance() }
+}
+
+const usual_shades: List<Color> = List.filled_by(darkest + 1, shade => blend_stops(shade))
+pub const usual_ramp = Ramp { shades: usual_shades }
 
 pub fn Ramp.color(self, shade: Shade) -> Color { @shades[shade] }
 
@@ -84,6 +90,8 @@ fn values_near(value: u8, reach: Int) -> List<u8> {
 // Returns the lightest colour within `reach` of `ideal` in each channel that's no lighter than
 // `before`. The lightest leaves the most room for the shades that follow.
 fn nudge(ideal: Color, reach: Int, before: Color) -> Color? {
+  claim if result is some(color) { color.luminance() <= before.luminance() }
+
   greens = values_near(ideal.green, reach)
   blues = values_near(ideal.blue, reach)
   var best: Color? = none
@@ -103,8 +111,12 @@ fn nudge(ideal: Color, reach: Int, before: Color) -> Color? {
 
 // Returns none if the shades can't stay within `reach` of the blend without getting lighter.
 fn ramp_within(low: Color, high: Color, reach: Int) -> Ramp? {
+  claim if result is some(ramp) { ramp.color(0) == low and ramp.color(darkest) == high }
+
   var shades: List<Color> = [low]
   for shade in 1..darkest {
+    invariant shades.size == shade and shades[0] == low and darkens(shades)
+
     shades.push(try nudge(blend_ends(low, high, shade), reach, shades[shade - 1]))
   }
 
@@ -122,6 +134,10 @@ pub type Misfit = same_color | gets_lighter | too_close
 
 // Returns a ramp that blends from exactly `low` to exactly `high`, and never gets lighter.
 pub fn Ramp.between(low: Color, high: Color) -> Ramp {
+  claim if succeeds { result.color(0) == low and result.color(darkest) == high }
+  claim (fails Misfit.same_color) == (low == high)
+  claim (fails Misfit.gets_lighter) == (high.luminance() > low.luminance())
+
   if low == high { fail Misfit.same_color }
   if high.luminance() > low.luminance() { fail Misfit.gets_lighter }
 
@@ -135,13 +151,21 @@ pub fn Ramp.between(low: Color, high: Color) -> Ramp {
 // No usual shade is anywhere near grey, so an unused well can't be mistaken for a reading.
 pub const unused_color = Color { red: 0xc8, green: 0xc8, blue: 0xc8 }
 
+proof fn a_ramp_darkens(ramp: Ramp, from: Shade, to: Shade) {
+  require from <= to
+
+  claim ramp.color(to).luminance() <= ramp.color(from).luminance()
+
+  if from < to { a_ramp_darkens(ramp, from, to - 1) }
+}
+
 proof fn the_usual_ramp_darkens(from: Shade, to: Shade) {
   require from <= to
 
-  claim is_no_lighter(usual_ramp.shades[to], usual_ramp.shades[from])
+  claim has_no_brighter_channel(usual_shades[to], usual_shades[from])
 
   if from < to {
-    prove is_no_lighter(usual_ramp.shades[to], usual_ramp.shades[to - 1])
+    prove has_no_brighter_channel(usual_shades[to], usual_shades[to - 1])
     the_usual_ramp_darkens(from, to - 1)
   }
 }
@@ -163,9 +187,21 @@ pub fn Scale.shade(self, reading: Percent) -> Shade {
 pub fn Scale.color(self, reading: Percent) -> Color { @ramp.color(@shade(reading)) }
 
 pub proof fn a_higher_reading_is_never_lighter(scale: Scale, lower: Percent, higher: Percent) {
+  require lower <= higher
+
+  claim scale.color(higher).luminance() <= scale.color(lower).luminance()
+
+  a_ramp_darkens(scale.ramp, scale.shade(lower), scale.shade(higher))
+}
+
+pub proof fn no_usual_channel_rises_with_the_reading(
+  scale: Scale,
+  lower: Percent,
+  higher: Percent,
+) {
   require lower <= higher, scale.ramp == usual_ramp
 
-  claim is_no_lighter(scale.color(higher), scale.color(lower))
+  claim has_no_brighter_channel(scale.color(higher), scale.color(lower))
 
   the_usual_ramp_darkens(scale.shade(lower), scale.shade(higher))
 }
