@@ -1,21 +1,22 @@
 # Notes
 
 ## Open questions about the spec
-- **Should `--colours` allow a scale that runs from dark to light?** Its ticket doesn't rule one out, but SPEC.md says that a higher reading is never lighter (rule 4). For now that rule wins, so `--colours 000000,ffffff` is refused. So are the rare pairs that are too close in lightness to blend smoothly without breaking it.
+None.
 
 ## Rules that must always hold
 1. A well's index maps to one row and column and back again, for any plate size.
 2. A well is an edge well exactly when its row or column is first or last, whichever wells are unused.
 3. A layout whose controls are all in one line is refused before any simulation, and no other layout is refused for that reason.
-4. The heat map's colour for a higher reading is never lighter than for a lower one, whatever `--colours` gives.
+4. The heat map's colour for a higher reading is never lighter than for a lower one, whatever `--colours` gives. So a scale from dark to light is refused.
 5. A layout passes exactly when every well in use, on every simulated plate, is within the tolerance. One bad well in use fails it, even a control.
 6. The plane is the best fit to the controls alone, so a plate that's merely tilted is corrected completely.
 7. The same options give the same plates, verdict and picture.
 8. Leaving a well unused changes no other well's readings, and what it would have read affects nothing in the report or the picture. So with the rim unused, `--edge` changes only its own printed figure.
 9. If the sample wells that `--trim` lists are added to `--unused`, the layout passes. If any one of them is left in use, it fails.
-10. Without `--unused`, `--trim` and `--colours`, every report and picture is as it was before those options existed.
+10. Without `--unused`, `--trim` and `--colours`, every report and picture is as it was before those options existed, apart from the warnings and the rounding of residuals.
 11. `--colours` changes no reading, no word of the report and no verdict.
 12. A well in use always has the colour that the legend gives for its reading.
+13. A warning changes no reading, verdict, exit code or picture. The one about noise depends only on where the controls and the wells in use are.
 
 ## Other rules
 - The plane is subtracted, and not divided out. So the verdict says whether bias is removed, and not whether enough signal is left.
@@ -29,7 +30,10 @@
 - `rim` may be in any mix of cases, and is only for `--unused`.
 - Once the controls have been accepted, `--unused` is refused before any simulation for, in this order: an item that can't be read, a well off the plate, and a well that's also a control. The message names the first such item, the bottom right corner of the first such block, or the first such control going row by row.
 - The report's second line counts the unused wells if there are any, and so does the picture. A "Worst" line with no wells in use is left out.
-- A well missed if it's in use and was beyond the tolerance on any simulated plate. `--trim` lists the controls that missed if any did, or else the sample wells that missed, or else says `none`. It changes nothing but the report's last line.
+- Warnings come on a pass or a fail, after the "Worst" lines and before `--trim`'s line. The one about noise is first, and the one about edge wells second.
+- The warning about noise is given when its figure is above 3.0 once it's rounded to 0.1, with halves up. So 3.04 gets none, and exactly 3.05 is printed as 3.1. The figure has no commas.
+- The warning about edge wells is given whenever `--edge` is above 0 and every well in use is an edge well, which includes any plate with only two rows or columns.
+- A well missed if it's in use and was beyond the tolerance on any simulated plate. `--trim` lists the controls that missed if any did, or else the sample wells that missed, or else says `none`. The list is for the plates that were simulated, with no margin. It changes nothing but the report's last line.
 - Those lists go row by row, from left to right. Neighbours in a row become one block, and a block never spans rows. The counts of unused and sample wells have no commas.
 - The three maps share one colour scale, which is centred on 100%, and reaches at least 1% each way. It's fitted to the wells in use on the plate that's drawn, so colours can't be compared between pictures.
 - Lighter means a higher relative luminance, as WCAG defines it. So `--colours ffff00,0000ff` is accepted, although its blue rises. In the usual colours, and between two of which HIGH has no more red, green or blue than LOW, no channel rises either.
