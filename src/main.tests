@@ -520,3 +520,43 @@ test "--colours changes no reading, no word of the report and no verdict" (
     expect saved_picture().panels.map(panel => panel.readings()) == readings
   })
 }
+
+test "a layout and its mirror image both fail on a residual of exactly 1.525%" with scenarios {
+  (controls, edge_well, inner_well) =
+    each(("A9,C11,H1,H11", "A12", "G2"), ("A1,A11,F11,H9", "H12", "B2"))
+  with_tool(() => {
+    report = """
+      FAIL: 1 of 1 plate had a residual beyond ±1.52%
+      8x12 plate, 4 controls, drift up to ±0.00%, edge loss 1.50%, seed 1
+      Worst error before correction    -1.50% in A1 of plate 1
+      Worst residual, edge wells       -0.78% in {edge_well} of plate 1
+      Worst residual, inner wells      +1.53% in {inner_well} of plate 1
+
+      """
+
+    options = "--plate 96 --drift 0 --edge 1.5 --tolerance 1.52 --plates 1 --out maps.svg"
+    expect run_command("{options} --controls {controls}")
+      == CommandResult { exit_code: 1, stdout: report }
+
+    corrected = saved_picture().panels[2]
+    expect corrected.discs.first_where(disc => disc.name == inner_well)?.reading == 101.53
+    expect corrected.crossed == [inner_well]
+  })
+}
+
+test "a residual of exactly -1.675% rounds away from zero too" with scenarios {
+  with_tool(() => {
+    report = """
+      FAIL: 1 of 1 plate had a residual beyond ±1.67%
+      8x12 plate, 4 controls, drift up to ±0.00%, edge loss 1.00%, seed 1
+      Worst error before correction    -1.00% in A1 of plate 1
+      Worst residual, edge wells       -1.68% in H1 of plate 1
+      Worst residual, inner wells      -0.50% in G2 of plate 1
+
+      """
+
+    options = "--drift 0 --edge 1 --tolerance 1.67 --plates 1"
+    expect run_command("--plate 96 --controls A8,B10,C4,F10 {options}")
+      == CommandResult { exit_code: 1, stdout: report }
+  })
+}
