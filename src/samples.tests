@@ -47,5 +47,50 @@ pub fn leaving_unused(layout: Layout, pairs: [(u8, u8)]) -> Layout {
   wells =
     pairs.map(((row, column)) => Well { row: row % plate.rows, column: column % plate.columns })
   samples = wells.filter(well => not layout.controls.has(well))
-  layout.with_unused(samples.map(well => names.Block { top_left: well, bottom_right: well }))
+  layout.with_unused(samples.map(block_of))
+}
+
+type FewPairs = List<(u8, u8)> where it.size <= 3
+
+// A layout with few enough controls for `model_weights`.
+pub data SparseLayout {
+  rows: SampleSide,
+  columns: SampleSide,
+  first: [(u8, u8); 3],
+  more: FewPairs,
+  unused: List<(u8, u8)>,
+}
+
+pub fn SparseLayout.layout(self) -> Layout {
+  whole = AnyLayout { rows: @rows, columns: @columns, first: @first, more: @more }.layout()
+  leaving_unused(whole, @unused)
+}
+
+// The layout upside down, or from right to left.
+pub fn mirror_images(layout: Layout) -> List<Layout> {
+  plate = layout.plate
+  [(plate.rows - 1, 0), (0, plate.columns - 1)].map(((row, column)) => {
+    controls = layout.controls.map(well => reflect(well, row, column))
+    unused = layout.unused.map(well => reflect(well, row, column))
+    layouts.from_blocks(plate, controls.map(block_of)).with_unused(unused.map(block_of))
+  })
+}
+
+// Returns where a well is if the plate is turned over to bring this corner to A1.
+fn reflect(well: Well, row: Int, column: Int) -> Well {
+  Well { row: (well.row - row).abs(), column: (well.column - column).abs() }
+}
+
+fn block_of(well: Well) -> names.Block { names.Block { top_left: well, bottom_right: well } }
+
+fn area(a: Well, b: Well, c: Well) -> Int {
+  (b.row - a.row) * (c.column - a.column) - (b.column - a.column) * (c.row - a.row)
+}
+
+// Each control's weight in the plane's value at a well, as a share of the total of these numbers.
+// The least-squares plane is the mean of the planes through each three controls, weighted by the
+// square of their triangle's area, so this needs no equations and none of the code that fits.
+pub fn model_weights(layout: Layout, well: Well) -> List<Int> {
+  controls = layout.controls
+  controls.map(a => controls.sum(b => controls.sum(c => area(a, b, c) * area(well, b, c))))
 }

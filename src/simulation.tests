@@ -1,4 +1,4 @@
-import ./samples { AnyLayout, all_read, layout_of, leaving_unused }
+import ./samples { AnyLayout, SparseLayout, all_read, layout_of, leaving_unused, model_weights }
 
 fn experiment(controls: Str, drift: Strength, edge_loss: Strength, seed: u64 = 1) -> Experiment {
   Experiment { layout: layout_of("96", controls), drift, edge_loss, seed }
@@ -92,6 +92,29 @@ test "any layout's maps are a plane, the best one for its controls, and what tha
   expect 2 * total.abs() <= layout.controls.size
   expect 2 * by_row.abs() <= layout.controls.sum(well => Int(well.row))
   expect 2 * by_column.abs() <= layout.controls.sum(well => Int(well.column))
+}
+
+test "with no drift, every residual is the exact one, rounded with halves away from zero" (
+  chosen: SparseLayout,
+  edge_loss: Strength,
+) {
+  layout = chosen.layout()
+  plate = layout.plate
+  maps = Experiment { layout, drift: 0, edge_loss, seed: 1 }.simulate(1)
+  raw = plate.wells().map(well => if plate.is_edge(well) { 100 - edge_loss } else { true_signal })
+  for index, well in plate.wells() {
+    corrected = maps.corrected[index] else continue
+    weights = model_weights(layout, well)
+
+    // The residual is this many hundredths, divided by the total of the weights.
+    var exact = 0
+    for at, control in layout.controls {
+      exact += weights[at] * (raw[index] - raw[plate.index_of(control)]).units
+    }
+
+    size = (2 * exact.abs() + weights.sum()) / (2 * weights.sum())
+    expect (corrected - 100).units == exact.sign() * size
+  }
 }
 
 test "an unused well has no reading, and changes no other well's" (

@@ -1,4 +1,4 @@
-import ./samples { all_read, layout_of, leaving_unused }
+import ./samples { SparseLayout, all_read, layout_of, leaving_unused, mirror_images }
 import ./simulation { Strength }
 
 fn rim_loss_only(controls: Str, edge_loss: Strength) -> Experiment {
@@ -10,6 +10,19 @@ test "a residual that equals the tolerance passes, and one just beyond it fails"
   experiment = rim_loss_only(each("B2,B11,G2,G11", "A1,A12,H1,H12", "A2,C1,H7"), loss)
   expect run(experiment, 3, loss).passed()
   if loss > 0 { expect run(experiment, 3, loss - 0.01).failed_plates == 3 }
+}
+
+test "with no drift, a layout and its mirror image get the same verdict" (
+  chosen: SparseLayout,
+  edge_loss: Strength,
+) {
+  experiment = Experiment { layout: chosen.layout(), drift: 0, edge_loss, seed: 1 }
+  least_that_passes = run(experiment, 1, 0).worst().error.abs()
+  for layout in [experiment.layout] + mirror_images(experiment.layout) {
+    turned = Experiment { ..experiment, layout }
+    expect run(turned, 1, least_that_passes).passed()
+    if least_that_passes > 0 { expect not run(turned, 1, least_that_passes - 0.01).passed() }
+  }
 }
 
 test "edge wells and inner wells each have their worst" {
