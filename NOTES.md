@@ -17,6 +17,7 @@ None.
 11. `--colours` changes no reading, no word of the report and no verdict.
 12. A well in use always has the colour that the legend gives for its reading.
 13. A warning changes no reading, verdict, exit code or picture. The one about noise depends only on where the controls and the wells in use are.
+14. With no drift, a layout and its mirror image get the same verdict.
 
 ## Other rules
 - The plane is subtracted, and not divided out. So the verdict says whether bias is removed, and not whether enough signal is left.
@@ -24,7 +25,7 @@ None.
 - Drift's peaks are about three plate lengths apart, where a length is the longer side. More exactly, the noise's grid is three lengths, which gives a peak every 2.7 along a row or a column. So most plates see only part of the range that `--drift` allows. That scale is fixed.
 - Every edge well, corners included, loses the same share of its drifted reading, on every plate.
 - A plate's readings depend on the seed, its number, its size and the effects, and not on the controls, so layouts are compared on the same plates.
-- Residuals are rounded to 0.01 before they're judged, and one that then equals the tolerance passes.
+- Residuals are rounded to 0.01 before they're judged, and one that then equals the tolerance passes. One that's exactly halfway rounds away from zero, in the verdict, the report and the corrected map. That rule is for residuals alone, so a fitted reading that's exactly halfway may be shown rounded either way.
 - The plate with the worst residual in a well in use is drawn, unless `--show` names another.
 - A well that's named twice is one control, or one unused well. Names may be in either case, and A01 is A1. After row Z come AA, AB and so on.
 - `rim` may be in any mix of cases, and is only for `--unused`.

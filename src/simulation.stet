@@ -1,6 +1,7 @@
 // Simulates the readings of one plate, and corrects them with the plane through its controls.
 import random
 import extra/perlin
+import ./exact
 import ./layouts { Layout }
 import ./percent { Percent, true_signal }
 import ./planes
@@ -44,6 +45,19 @@ fn Experiment.readings(self, number: Int) -> List<F64> {
   })
 }
 
+// With no drift, every reading is a whole number of hundredths, so a residual can be exactly
+// halfway between two. These are worked out exactly, so that it's rounded away from zero.
+fn Experiment.residuals_without_drift(self) -> List<Percent> {
+  plate = @layout.plate
+  wells = plate.wells()
+  hundredths = wells.map(well => {
+    if plate.is_edge(well) { true_signal.units - @edge_loss.units } else { true_signal.units }
+  })
+
+  plane = exact.fit(@layout, hundredths)
+  List.filled_by(wells.size, at => Percent.units(plane.residual(wells[at], hundredths[at])))
+}
+
 fn only_in_use(in_use: [Bool], reading_at: fn(Int) -> Percent) -> List<Percent?> {
   List.filled_by(in_use.size, at => if in_use[at] { some(reading_at(at)) } else { none })
 }
@@ -78,7 +92,12 @@ pub fn Experiment.simulate(self, number: Int) -> Maps {
   Maps {
     raw: only_in_use(in_use, at => percent.nearest(raw[at])),
     fitted: only_in_use(in_use, at => percent.nearest(fitted[at])),
-    corrected: only_in_use(in_use, at => percent.nearest(raw[at] - fitted[at]) + true_signal),
+    corrected: if @drift == 0 {
+      residuals = @residuals_without_drift()
+      only_in_use(in_use, at => residuals[at] + true_signal)
+    } else {
+      only_in_use(in_use, at => percent.nearest(raw[at] - fitted[at]) + true_signal)
+    },
   }
 }
 
