@@ -36,7 +36,12 @@ fn drift_pattern(plate: Plate, seed: u64, number: Int) -> List<F64> {
 
 fn Experiment.readings(self, number: Int) -> List<F64> {
   plate = @layout.plate
-  pattern = drift_pattern(plate, @seed, number)
+  pattern = if @drift == 0 {
+    List.filled(plate.well_count(), 0.0)
+  } else {
+    drift_pattern(plate, @seed, number)
+  }
+
   kept_at_edge = 1.0 - percent.to_float(@edge_loss) / 100.0
   wells = plate.wells()
   List.filled_by(pattern.size, index => {

@@ -117,6 +117,16 @@ test "with no drift, every residual is the exact one, rounded with halves away f
   }
 }
 
+test "with no drift, every plate is like the first" (
+  chosen: AnyLayout,
+  edge_loss: Strength,
+  seed: u64,
+  number: u16,
+) {
+  still = Experiment { layout: chosen.layout(), drift: 0, edge_loss, seed }
+  expect still.simulate(number) == still.simulate(1)
+}
+
 test "an unused well has no reading, and changes no other well's" (
   chosen: AnyLayout,
   unused: List<(u8, u8)>,

@@ -118,6 +118,7 @@ pub fn run(experiment: Experiment, plate_count: PlateCount, tolerance: Tolerance
   plate = experiment.layout.plate
   var survey = Survey { plate_count, tolerance }
   var has_missed = List.filled(plate.well_count(), false)
+  var maps = experiment.simulate(1)
   for done in 0..plate_count {
     invariant every earlier in 0..done { experiment.simulate(earlier + 1) returns _ }
     invariant survey.passed() == not has_missed.has(true)
@@ -127,8 +128,9 @@ pub fn run(experiment: Experiment, plate_count: PlateCount, tolerance: Tolerance
       }
     }
 
+    // With no drift every plate is like the first, whose exact residuals are slow to work out.
     plate_number = done + 1
-    maps = experiment.simulate(plate_number)
+    if done > 0 and experiment.drift > 0 { maps = experiment.simulate(plate_number) }
     if maps.corrected.any(reading => is_miss(reading, tolerance)) {
       survey.failed_plates += 1
       for index, reading in maps.corrected {
