@@ -75,3 +75,42 @@ pub fn fit(layout: Layout, readings: [Int]) -> Plane {
   values = controls.map(well => readings[layout.plate.index_of(well)])
   Equations(controls).solve(moments(controls, values))
 }
+
+// How many times a fit magnifies noise in the controls' readings.
+pub type Gain = Decimal(1)
+
+// The plane's value at a well is a weighted sum of the controls' readings. This returns the square
+// root of the sum of the squared weights, at the well in use where it's largest, with halves up.
+pub fn noise_gain(layout: Layout) -> Gain {
+  equations = Equations(layout.controls)
+
+  // The gain is convex, so it's never largest between two other wells in use. Skipping those
+  // usually leaves just four corners.
+  corners = layout.plate.wells().filter(well => is_corner(layout, well))
+  corners.map(well => equations.gain_at(well)).max() else panic("the first well in use is a corner")
+}
+
+// A corner is in use, and isn't between two neighbours in use, in its row or in its column.
+fn is_corner(layout: Layout, well: Well) -> Bool {
+  Well { row, column } = well
+  is_in_use(layout, row, column)
+    and not (is_in_use(layout, row, column - 1) and is_in_use(layout, row, column + 1))
+    and not (is_in_use(layout, row - 1, column) and is_in_use(layout, row + 1, column))
+}
+
+fn is_in_use(layout: Layout, row: Int, column: Int) -> Bool {
+  0 <= row < layout.plate.rows
+    and 0 <= column < layout.plate.columns
+    and not layout.unused.has(Well { row, column })
+}
+
+fn Equations.gain_at(self, well: Well) -> Gain {
+  // This plane's value at each control is that control's weight, and its value at the well itself
+  // is the sum of their squares.
+  weights = @solve(moments([well], [1]))
+  squared = weights.dividend_at(well).mul_int(20 * 20).div_rounded(weights.divisor, :down)
+    else panic("controls aren't in one line")
+  twentieths = squared.magnitude.sqrt().to_integer().to_int()
+    else panic("no plane through a layout is that steep")
+  Gain.units((twentieths + 1) / 2)
+}

@@ -384,7 +384,7 @@ test "the counts of unused and sample wells have no commas" with scenarios {
     lines =
       run_command("{layout} --drift 0 --edge 8 --tolerance 5 --plates 1 --trim").stdout.lines()
     expect lines[1].starts_with("48x72 plate, 3 controls, 1728 unused, drift")
-    expect lines[5].starts_with("Sample wells to give up (1610 of 1725): B2:B71,C2:C71,")
+    expect lines[6].starts_with("Sample wells to give up (1610 of 1725): B2:B71,C2:C71,")
   })
 }
 
@@ -558,5 +558,73 @@ test "a residual of exactly -1.675% rounds away from zero too" with scenarios {
     options = "--drift 0 --edge 1 --tolerance 1.67 --plates 1"
     expect run_command("--plate 96 --controls A8,B10,C4,F10 {options}")
       == CommandResult { exit_code: 1, stdout: report }
+  })
+}
+
+fn noise_warning(gain: Str) -> Text {
+  "Warning: the fit magnifies noise in the controls up to {gain} times, so spread them out"
+}
+
+fn warnings(command: Str) -> List<Text> {
+  run = run_command(command)
+  expect run.exit_code < 2
+  run.stdout.lines().filter(line => line.contains("Warning")).map(line => copy line)
+}
+
+test "controls that touch each other still pass, with a warning" with scenarios {
+  with_tool(() => {
+    report = """
+      PASS: every residual on 1,000 plates stayed within ±3.00%
+      8x12 plate, 3 controls, 36 unused, drift up to ±5.00%, edge loss 15.00%, seed 1
+      Worst error before correction    -4.99% in F4 of plate 101
+      Worst residual, inner wells      -2.65% in G11 of plate 870
+      Warning: the fit magnifies noise in the controls up to 9.1 times, so spread them out
+
+      """
+
+    command = "--plate 96 --controls D6,D7,E6 --unused rim --drift 5 --edge 15 --tolerance 3"
+    expect run_command(command) == CommandResult { stdout: report }
+
+    drawn = run_command("{command} --out -")
+    expect drawn.exit_code == 0 and drawn.stderr == report and not drawn.stdout.contains("Warning")
+  })
+}
+
+test "a fit that magnifies noise exactly 3 times gets no warning" with scenarios {
+  with_tool(() => {
+    report = """
+      PASS: every residual on 50 plates stayed within ±5.00%
+      2x3 plate, 3 controls, drift up to ±5.00%, edge loss 0.00%, seed 1
+      Worst error before correction    -4.82% in A2 of plate 2
+      Worst residual, edge wells       -2.76% in B3 of plate 17
+
+      """
+
+    options = "--drift 5 --edge 0 --tolerance 5 --plates 50"
+    expect run_command("--plate 6 --controls A1,A2,B1 {options}")
+      == CommandResult { stdout: report }
+  })
+}
+
+test "the noise's figure is rounded before it's compared with 3.0, and has no commas"
+    with scenarios {
+  with_tool(() => {
+    options = "--drift 5 --edge 2 --tolerance 5 --plates 1"
+    expect warnings("--plate 96 --controls D5,D11,E8,F7 {options}").is_empty()  // It's 3.049.
+    expect warnings("--plate 96 --controls C10,E1,G3 {options}") == [noise_warning("3.1")]  // 3.051
+    expect warnings("--plate 3456 --controls A1,B2,AU48 {options}") == [noise_warning("4570.1")]
+  })
+}
+
+test "the warning about noise is the same whatever is simulated, on a pass or a fail" (
+  drift: Strength,
+  edge: Strength,
+  tolerance: Strength,
+  seed: u64,
+) with scenarios {
+  with_tool(() => {
+    options = "--drift {drift} --edge {edge} --tolerance {tolerance} --seed {seed} --plates 2"
+    expect warnings("--plate 96 --controls E6,D7,D6 --unused rim {options}")
+      == [noise_warning("9.1")]
   })
 }

@@ -1,4 +1,5 @@
 // The verdict and the figures behind it, in words.
+import ./exact { Gain }
 import ./layouts { Layout }
 import ./names
 import ./percent { Percent }
@@ -34,6 +35,14 @@ fn worst_line(label: Str, found: Worst?) -> Text {
   "{label.pad_end(30)}{signed(worst.error).pad_start(9)} in {place}\n"
 }
 
+const max_quiet_gain: Gain = 3
+
+fn noise_warning(layout: Layout) -> Text {
+  gain = exact.noise_gain(layout)
+  if gain <= max_quiet_gain { return "" }
+  "Warning: the fit magnifies noise in the controls up to {gain} times, so spread them out\n"
+}
+
 fn trim_line(layout: Layout, survey: Survey) -> Text {
   match trimming.advise(layout, survey) {
     :nothing_missed => "Sample wells to give up: none\n"
@@ -52,5 +61,6 @@ pub fn summary(experiment: Experiment, survey: Survey, with_trim: Bool) -> Text 
     + worst_line("Worst error before correction", survey.worst_raw)
     + worst_line("Worst residual, edge wells", survey.worst_edge)
     + worst_line("Worst residual, inner wells", survey.worst_inner)
+    + noise_warning(experiment.layout)
     + if with_trim { trim_line(experiment.layout, survey) } else { "" }
 }
