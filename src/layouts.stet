@@ -196,6 +196,10 @@ pub fn Layout.with_unused(self, blocks: [Block]) -> Layout {
   Layout { plate: @plate, controls: @controls, unused }
 }
 
+pub fn Layout.uses_an_inner_well(self) -> Bool {
+  @plate.wells().any(well => not @plate.is_edge(well) and not @unused.has(well))
+}
+
 pub proof fn the_rim_is_every_edge_well(plate: Plate, well: Well) {
   claim is_named(well, names.rim(plate)) == (plate.has(well) and plate.is_edge(well))
 }

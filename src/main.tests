@@ -11,6 +11,9 @@ fn refusal(message: Str) -> CommandResult {
   CommandResult { exit_code: 2, stderr: "platebias: {message}\n" }
 }
 
+const edge_warning =
+  "Warning: only edge wells are in use, so edge loss shrinks the residuals along with the signal"
+
 // With no drift, the answers can be worked out by hand.
 const rim_loss = "--plate 96 --controls A1,A12,H1,H12 --drift 0 --edge 8 --plates 3"
 
@@ -46,6 +49,7 @@ test "a plate with no inner wells has no line for them" with scenarios {
       2x3 plate, 3 controls, drift up to ±0.00%, edge loss 8.00%, seed 9
       Worst error before correction    -8.00% in A1 of plate 1
       Worst residual, edge wells        0.00% in A1 of plate 1
+      {edge_warning}
 
       """
 
@@ -268,6 +272,7 @@ test "with the inner wells unused, there's no line for them" with scenarios {
       8x12 plate, 4 controls, 60 unused, drift up to ±0.00%, edge loss 8.00%, seed 1
       Worst error before correction    -8.00% in A1 of plate 1
       Worst residual, edge wells        0.00% in A1 of plate 1
+      {edge_warning}
 
       """
 
@@ -626,5 +631,60 @@ test "the warning about noise is the same whatever is simulated, on a pass or a 
     options = "--drift {drift} --edge {edge} --tolerance {tolerance} --seed {seed} --plates 2"
     expect warnings("--plate 96 --controls E6,D7,D6 --unused rim {options}")
       == [noise_warning("9.1")]
+  })
+}
+
+test "a plate that has dried out still passes, with a warning" with scenarios {
+  with_tool(() => {
+    report = """
+      PASS: every residual on 1,000 plates stayed within ±0.00%
+      8x12 plate, 4 controls, 60 unused, drift up to ±10.00%, edge loss 100.00%, seed 1
+      Worst error before correction  -100.00% in A1 of plate 1
+      Worst residual, edge wells        0.00% in A1 of plate 1
+      {edge_warning}
+
+      """
+
+    layout = "--plate 96 --controls A1,A12,H1,H12 --unused B2:G11"
+    expect run_command("{layout} --drift 10 --edge 100 --tolerance 0")
+      == CommandResult { stdout: report }
+  })
+}
+
+test "the warning about edge wells needs some edge loss, and no inner well in use" with scenarios {
+  edge = each("0", "0.01")
+  (layout, is_all_edge) = each(
+    ("--plate 24 --controls A1,A6,D1 --unused B2:C5", true),
+    ("--plate 24 --controls A1,A6,D1 --unused B2:C5,D6", true),
+    ("--plate 9x2 --controls A1,I1,E2", true),
+    ("--plate 24 --controls A1,A6,D1 --unused B2:C4,B5,D6", false),
+    ("--plate 24 --controls A1,A6,D1,B2 --unused B3:C5,C2", false),
+  )
+
+  with_tool(() => {
+    expected: List<Text> = if is_all_edge and edge != "0" { [edge_warning] } else { [] }
+    expect warnings("{layout} --drift 5 --edge {edge} --tolerance 5 --plates 1") == expected
+  })
+}
+
+const doubly_warned =
+  "--plate 24 --controls A1,A3,B1 --unused B2:C5 --drift 10 --edge 20 --tolerance 4 --plates 50"
+
+test "the warnings come in order, between the worst wells and --trim's line" with scenarios {
+  with_tool(() => {
+    report = """
+      FAIL: 24 of 50 plates had a residual beyond ±4.00%
+      4x6 plate, 3 controls, 8 unused, drift up to ±10.00%, edge loss 20.00%, seed 1
+      Worst error before correction   -27.77% in A4 of plate 2
+      Worst residual, edge wells       +9.56% in D6 of plate 49
+      {noise_warning("6.0")}
+      {edge_warning}
+      Sample wells to give up (7 of 13): A6,B6,C6,D3:D6
+
+      """
+
+    expect run_command("{doubly_warned} --trim --colours ffffff,000000 --out maps.svg")
+      == CommandResult { exit_code: 1, stdout: report }
+    expect read_file("maps.svg") is some(svg) and not svg.contains("Warning")
   })
 }

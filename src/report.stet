@@ -3,7 +3,7 @@ import ./exact { Gain }
 import ./layouts { Layout }
 import ./names
 import ./percent { Percent }
-import ./simulation { Experiment }
+import ./simulation { Experiment, Strength }
 import ./surveys { Survey, Worst }
 import ./trimming
 
@@ -43,6 +43,11 @@ fn noise_warning(layout: Layout) -> Text {
   "Warning: the fit magnifies noise in the controls up to {gain} times, so spread them out\n"
 }
 
+fn edge_warning(layout: Layout, edge_loss: Strength) -> Text {
+  if edge_loss == 0 or layout.uses_an_inner_well() { return "" }
+  "Warning: only edge wells are in use, so edge loss shrinks the residuals along with the signal\n"
+}
+
 fn trim_line(layout: Layout, survey: Survey) -> Text {
   match trimming.advise(layout, survey) {
     :nothing_missed => "Sample wells to give up: none\n"
@@ -62,5 +67,6 @@ pub fn summary(experiment: Experiment, survey: Survey, with_trim: Bool) -> Text 
     + worst_line("Worst residual, edge wells", survey.worst_edge)
     + worst_line("Worst residual, inner wells", survey.worst_inner)
     + noise_warning(experiment.layout)
+    + edge_warning(experiment.layout, experiment.edge_loss)
     + if with_trim { trim_line(experiment.layout, survey) } else { "" }
 }
