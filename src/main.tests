@@ -688,3 +688,15 @@ test "the warnings come in order, between the worst wells and --trim's line" wit
     expect read_file("maps.svg") is some(svg) and not svg.contains("Warning")
   })
 }
+
+test "in black and white, the unused columns are hatched, and the pale rows aren't" with scenarios {
+  with_tool(() => {
+    layout = "--plate 384 --controls C3,C22,N3,N22 --unused A1:P1,A24:P24"
+    options = "--drift 5 --edge 2 --tolerance 5 --colours ffffff,000000 --out maps.svg"
+    expect run_command("{layout} {options}").exit_code == 0
+
+    squares =
+      List.filled_by(32, at => pictures.Square { x: at % 2 * 23 * 16, y: at / 2 * 16, side: 16 })
+    for panel in saved_picture().panels { expect panel.hatched == squares }
+  })
+}

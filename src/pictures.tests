@@ -9,6 +9,7 @@ pub type Fill = [u8; 3]
 // An unused well's disc has no reading.
 pub data Disc { name: Text, reading: Percent?, x: Int, y: Int, fill: Fill, is_dashed: Bool }
 pub data Tile { x: Int, y: Int, side: Int, fill: Fill }
+pub data Square { x: Int, y: Int, side: Int }
 
 // `boxed` and `crossed` are the names of the wells that have those marks.
 pub data Panel {
@@ -20,6 +21,7 @@ pub data Panel {
   tiles: List<Tile>,
   boxed: List<Text>,
   crossed: List<Text>,
+  hatched: List<Square>,
 }
 
 pub data Label { x: Int, reading: Percent }
@@ -94,6 +96,24 @@ fn marked(svg: Str, color: Str, discs: [Disc]) -> List<Text> {
   })
 }
 
+// Returns the squares that are hatched on top of every disc, without hiding it from the pointer.
+pub fn hatched(svg: Str) -> List<Square> {
+  [.., on_top] = svg.split_text("</circle>").list() else panic("a split has a last part")
+  var squares = List<Square>()
+  for path in elements(on_top, "path").map(rest => " {between(rest, " ", "/>")}") {
+    if not path.contains(" fill='url(#hatch)'") { continue }
+    if not path.contains(" pointer-events='none'") { panic("a well can be pointed at") }
+    for outline in between(path, " d='M", "'").split('M') {
+      (x, y) = (int_of(between("M{outline}", "M", " ")), int_of(between(outline, " ", "h")))
+      side = int_of(between(outline, "h", "v"))
+      if outline != "{x} {y}h{side}v{side}h-{side}z" { panic("{outline} is a square") }
+      squares.push(Square { x, y, side })
+    }
+  }
+
+  squares
+}
+
 // Reads the numbers that follow `translate(`.
 fn offset(group: Str) -> (Int, Int) {
   (int_of(between("({group}", "(", " ")), int_of(between(group, " ", ")'")))
@@ -112,6 +132,7 @@ fn read_panel(svg: Str) -> Panel {
     tiles: read_tiles(between(svg, "<g transform='scale", "</g>")),
     boxed: marked(svg, "#111", discs),
     crossed: marked(svg, "#d7191c", discs),
+    hatched: hatched(svg),
   }
 }
 
