@@ -114,6 +114,41 @@ pub fn hatched(svg: Str) -> List<Square> {
   squares
 }
 
+// The tile that's repeated across a hatched square. `is_inked` has a row of pixels for each y.
+pub data Hatching { ink: Fill, is_inked: List<List<Bool>> }
+
+pub fn read_hatching(svg: Str) -> Hatching {
+  pattern = between(svg, "<pattern id='hatch'", "</pattern>")
+  if not pattern.contains(" patternUnits='userSpaceOnUse'") or pattern.contains("Transform") {
+    panic("the tile is measured in pixels")
+  }
+
+  polygons = elements(pattern, "polygon").map(polygon => {
+    between(polygon, " points='", "'").words().map(point => {
+      (x, some(y)) = point.cut(',') else panic("{point} is a point")
+      (int_of(x), int_of(y))
+    })
+  })
+
+  is_inked = List.filled_by(number(pattern, "height"), y => {
+    List.filled_by(number(pattern, "width"), x => polygons.any(corners => covers(corners, x, y)))
+  })
+
+  Hatching { ink: fill_of(pattern), is_inked }
+}
+
+// Whether a convex polygon, whose corners go clockwise, covers a point a quarter of the way across
+// and down this pixel.
+fn covers(corners: [(Int, Int)], x: Int, y: Int) -> Bool {
+  for at, from in corners {
+    to = corners[(at + 1) % corners.size]
+    (across, down) = (4 * (x - from.0) + 1, 4 * (y - from.1) + 1)
+    if (to.0 - from.0) * down < (to.1 - from.1) * across { return false }
+  }
+
+  true
+}
+
 // Reads the numbers that follow `translate(`.
 fn offset(group: Str) -> (Int, Int) {
   (int_of(between("({group}", "(", " ")), int_of(between(group, " ", ")'")))

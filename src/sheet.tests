@@ -1,6 +1,6 @@
 import ./names
 import ./palette { Color }
-import ./pictures { Disc, Fill, Panel, Picture, Tile }
+import ./pictures { Disc, Fill, Panel, Picture, Square, Tile }
 import ./samples { layout_of, leaving_unused }
 import ./simulation { Strength }
 
@@ -156,6 +156,42 @@ test "unused wells and their squares have one look, which nothing else has" (dra
   }
 }
 
+test "in any colours, the whole square of each unused well is hatched, and nothing else" (
+  drawing: Drawing,
+  ends: (Color, Color),
+) {
+  for panel in drawing.picture(each(ramps(ends))).panels {
+    side = panel.width / drawing.experiment().layout.plate.columns
+    unused = panel.discs.filter(disc => disc.reading is none)
+    expect panel.hatched
+      == unused.map(disc => Square { x: disc.x - side / 2, y: disc.y - side / 2, side })
+  }
+}
+
+test "the hatching is diagonal, and plain to see at half size, in every map and in the key" (
+  ends: (Color, Color),
+) {
+  layout = layout_of(each("2x2", "96", "384", "3x120"), "A1,A2,B1", "B2")
+  experiment = Experiment { layout, drift: 5, edge_loss: 2, seed: 1 }
+  svg = draw(experiment, surveys.run(experiment, 1, 5), 1, each(ramps(ends)))
+  pictures.Hatching { ink, is_inked } = pictures.read_hatching(svg)
+  expect ink.all(channel => channel <= 0x40)  // That's a contrast of over 6 on the grey.
+
+  // Each row is the one above, moved a pixel to the left, so the lines join up from tile to tile.
+  side = is_inked.size
+  for y, row in is_inked {
+    expect row == List.filled_by(side, x => is_inked[0][(x + y) % side])
+  }
+
+  // A line or a gap that's 3 pixels along a row is still over a pixel thick at half size.
+  [line, gap] = is_inked[0].chunks_by(pixel => pixel).list() else panic("a tile has one line")
+  expect line.size >= 3 and gap.size >= 3
+
+  // Three maps and the key have a square each, with room for several lines.
+  squares = svg.split_text("<g transform='translate(").list()[1..].flat_map(pictures.hatched)
+  expect squares.size == 4 and squares.all(square => square.side >= 2 * side)
+}
+
 test "the scale reaches just as far as the wells in use" (drawing: Drawing) {
   picture = drawing.picture()
   shown = picture.panels.flat_map(panel => panel.discs.filter_map(disc => disc.reading))
@@ -286,5 +322,7 @@ test "the key explains unused wells, when there are some" {
   expect control.starts_with("426 0)") and control.contains(">control<")
   expect unused.starts_with("536 0)") and unused.contains(">unused<")
   expect unused.count("fill='#c8c8c8'") == 2 and unused.contains("stroke-dasharray")
+  expect unused.contains("<rect width='20' height='20' ")
+  expect pictures.hatched(unused) == [Square { x: 0, y: 0, side: 20 }]
   expect miss.starts_with("646 0)") and miss.contains(">residual beyond")
 }
