@@ -18,6 +18,7 @@ None.
 12. A well in use always has the colour that the legend gives for its reading.
 13. A warning changes no reading, verdict, exit code or picture. The one about noise depends only on where the controls and the wells in use are.
 14. With no drift, a layout and its mirror image get the same verdict.
+15. An unused well never looks like a well with a reading, whatever `--colours` gives.
 
 ## Other rules
 - The plane is subtracted, and not divided out. So the verdict says whether bias is removed, and not whether enough signal is left.
@@ -41,7 +42,7 @@ None.
 - `--colours` gives 128 shades, from exactly LOW to exactly HIGH. They're mixed as light, and spaced so that each step changes red, green and blue by about the same total. Neighbours may be the same if the ends are close.
 - Where rounding to hex would make a shade lighter than the one before, the inner shades are moved by the least that prevents it, and by at most 8 of 255 in each channel. If that isn't enough, the pair is refused as too close in lightness.
 - Once the layout has been accepted, `--colours` is refused before any simulation for, in this order: anything but two items, the first item that isn't a colour, the same colour twice, a HIGH that's lighter than LOW, and a pair that's too close in lightness.
-- In all three maps an unused well is a dashed ring on a grey square, whatever `--colours` gives, and is never crossed. Pointing at it shows `A1 unused`, and the key explains it when there is one. The blended background and the caption's count come from wells in use alone.
+- In all three maps and the key, an unused well is a dashed ring on a grey square, and that whole square is hatched with dark diagonal lines. They're the same in any colours and on any plate, are plain to see at half size, and never reach a well in use. An unused well is never crossed. Pointing at it shows `A1 unused`, and the key explains it when there is one. The blended background and the caption's count come from wells in use alone.
 - The picture is saved whether the layout passes or fails, and replaces any file of that name. A refused layout saves nothing.
 - An `--out` that leads where standard output goes is the same as `-`. That covers /dev/stdout, a link to it, and the file that standard output is redirected to.
 - A plate may have up to 2^48 wells, the most that a list can hold. Memory runs out long before that, with exit code 102: drawing a million wells takes about 1 GB.

@@ -40,8 +40,7 @@ fn labels(plate: Plate) -> List<Html> {
   labels
 }
 
-// The dashes set an unused well apart even without colour. It's filled so that it can be pointed
-// at.
+// The ring is filled so that it can be pointed at.
 fn unused_ring(x: Int, y: Int, pitch: Int, title: Str) -> Html {
   """
     <circle cx='{x}' cy='{y}' r='{pitch * 3 / 8}' fill='{palette.unused_color.text()}' stroke='#555'
@@ -50,10 +49,29 @@ fn unused_ring(x: Int, y: Int, pitch: Int, title: Str) -> Html {
     """
 }
 
+// A picture that has unused wells needs this once. Its lines are the same on every plate: over a
+// pixel thick at half size, and close enough for the smallest square to have several.
+pub const hatch_pattern: Html = """
+  <defs><pattern id='hatch' width='8' height='8' patternUnits='userSpaceOnUse'><g fill='#222'>
+  <polygon points='0,0 3,0 0,3'/><polygon points='8,0 8,3 3,8 0,8'/></g></pattern></defs>
+
+  """
+
+// A reading can have any colour, so it's these lines that set an unused well apart. They're a fill,
+// which stops at the side of its square, and they go over the ring.
+fn hatch(wells: [Well], pitch: Int) -> Html {
+  if wells.is_empty() { return "" }
+  squares = wells
+    .map(well => "M{well.column * pitch} {well.row * pitch}h{pitch}v{pitch}h-{pitch}z")
+    .join("")
+  "<path fill='url(#hatch)' shape-rendering='crispEdges' pointer-events='none' d='{squares}'/>"
+}
+
 // An unused well with its square of background, for the key.
 pub fn unused_sample(pitch: Int) -> Html {
   ring = unused_ring(center(0, pitch), center(0, pitch), pitch, "no reading")
-  "<rect width='{pitch}' height='{pitch}' fill='{palette.unused_color.text()}'/>{ring}"
+  lines = hatch([Well { row: 0, column: 0 }], pitch)
+  "<rect width='{pitch}' height='{pitch}' fill='{palette.unused_color.text()}'/>{ring}{lines}"
 }
 
 // A viewer shows the title when the pointer is over the well.
@@ -104,10 +122,11 @@ pub fn draw(layout: Layout, readings: [Percent?], scale: Scale, misses: [Well]) 
   pitch = pitch_of(plate)
   tiles = blend.draw(plate, readings, scale, pitch / tile_size)
   discs = List.filled_by(readings.size, at => disc(plate.well_at(at), readings[at], scale, pitch))
+  unused = plate.wells().filter(well => readings[plate.index_of(well)] is none)
   """
     <g font-size='10' fill='#555'>{labels(plate)}</g>
     <g transform='scale({tile_size})' shape-rendering='crispEdges'>{tiles}</g>
-    <g stroke='#fff' stroke-opacity='0.6'>{discs}</g>
+    <g stroke='#fff' stroke-opacity='0.6'>{discs}</g>{hatch(unused, pitch)}
     <rect width='{width(plate)}' height='{height(plate)}' fill='none' stroke='#555'/>
     {control_marks(layout.controls, pitch)}{miss_marks(misses, pitch)}
     """

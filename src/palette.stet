@@ -148,7 +148,7 @@ pub fn Ramp.between(low: Color, high: Color) -> Ramp {
   fail Misfit.too_close
 }
 
-// No usual shade is anywhere near grey, so an unused well can't be mistaken for a reading.
+// The ground under an unused well's hatching. No usual shade is anywhere near grey.
 pub const unused_color = Color { red: 0xc8, green: 0xc8, blue: 0xc8 }
 
 proof fn a_ramp_darkens(ramp: Ramp, from: Shade, to: Shade) {

@@ -97,16 +97,18 @@ pub fn draw(
   verdict_color = if survey.passed() { "#1a7f37" } else { "#b3141a" }
   which = if plate_number == survey.worst().plate_number { ", the worst," } else { "" }
   caption = "Plate {plate_number}{which} has {missed.size.with_noun("well", "wells")}"
+  has_unused = not layout.unused.is_empty()
+  definitions: Html = if has_unused { heat_map.hatch_pattern } else { "" }
   svg: Html = """
     <svg xmlns='http://www.w3.org/2000/svg' width='{width}' height='{height}'
       viewBox='0 0 {width} {height}' font-family='sans-serif' font-size='13' fill='#222'>
     <title>{verdict}</title>
-    <rect width='{width}' height='{height}' fill='#fff'/>
+    {definitions}<rect width='{width}' height='{height}' fill='#fff'/>
     <text x='{margin}' y='38' font-size='20' font-weight='bold' fill='{verdict_color}'>{verdict}</text>
     <text x='{margin}' y='62'>{report.conditions(experiment)}</text>
     <text x='{margin}' y='80'>{caption} beyond the tolerance.</text>
     {Html.join(panels)}<g transform='translate({margin} {maps_bottom + 28})'>
-    {legend(scale, survey.tolerance, not layout.unused.is_empty())}</g>
+    {legend(scale, survey.tolerance, has_unused)}</g>
     </svg>
 
     """
