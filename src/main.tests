@@ -496,6 +496,23 @@ test "colours that can't be used are refused before any simulation, and nothing 
   })
 }
 
+test "colours that would give bands are refused, and the message gives the limit" with scenarios {
+  pair = each("ff0405,00941d", "ffffff,f4f4f4")
+  with_tool(() => {
+    run = run_command("{readme_example} --out maps.svg --colours {pair}")
+    expect run.exit_code == 2 and run.stdout == "" and read_file("maps.svg") is none
+    expect run.stderr.contains("too close in lightness") and run.stderr.contains(" 1.1")
+  })
+}
+
+test "colours whose contrast is just above the limit are accepted" with scenarios {
+  with_tool(() => {
+    expect run_command("{readme_example} --out maps.svg --colours ffffff,f3f3f3")
+      == run_command(readme_example)
+    expect saved_picture().legend.bar.last() == [0xf3; 3]
+  })
+}
+
 test "--colours is refused without --out" with scenarios {
   with_tool(() => {
     expect run_command("{readme_example} --colours fff5eb,7f2704")
