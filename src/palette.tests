@@ -99,29 +99,53 @@ test "a ramp runs smoothly between its exact ends, and is refused the other way 
 expect Ramp.between(color_of(0x08306b), color_of(0x08306b)) fails :same_color
 expect Ramp.between(color_of(0xff0000), color_of(0x009400)) fails :too_close
 
-fn expect_ramp_unless_equally_light(a: Color, b: Color) {
+// WCAG's contrast runs from 1 to 21.
+fn is_too_close(low: Color, high: Color) -> Bool {
+  (luminance(low) + 0.05) / (luminance(high) + 0.05) < 1.1
+}
+
+fn expect_ramp_unless_too_close(a: Color, b: Color) {
   if a == b { return }
   (low, high) = if luminance(a) > luminance(b) { (a, b) } else { (b, a) }
   expect Ramp.between(high, low) fails :gets_lighter
 
-  // The ends are at most 765 apart, which is 7 a step, and each of two shades may be nudged by 8.
-  expect_smooth_and_never_lighter(low, high, max_step: 7 + 2 * 8) catch :too_close {
-    // WCAG's contrast runs from 1 to 21.
-    contrast = (luminance(low) + 0.05) / (luminance(high) + 0.05)
-    expect contrast < 1.05
+  if is_too_close(low, high) {
+    expect Ramp.between(low, high) fails :too_close
+  } else {
+    // The ends are at most 765 apart, which is 7 a step, and each of two shades may be nudged by 8.
+    expect_smooth_and_never_lighter(low, high, max_step: 7 + 2 * 8)
   }
 }
 
-test "any two colours have a ramp from the lighter, unless they're all but equally light" (
+test "any two colours have a ramp from the lighter, exactly when their contrast is at least 1.1" (
   a: Color,
   b: Color,
 ) {
-  expect_ramp_unless_equally_light(a, b)
+  expect_ramp_unless_too_close(a, b)
 }
 
-test "red has a ramp to or from each green, apart from those that are as light as it is" {
-  green = Color { red: 0, green: u8(each(0x90..0x99)), blue: 0 }
-  expect_ramp_unless_equally_light(color_of(0xff0000), green)
+test "whatever the hues, the limit falls between two neighbouring greens" (a: Color, b: Color) {
+  greens = List.filled_by(256, green => Color { ..b, green: u8(green) })
+  for at in 1..greens.size {
+    (dimmer, brighter) = (greens[at - 1], greens[at])
+    if is_too_close(a, dimmer) != is_too_close(a, brighter)
+        or is_too_close(dimmer, a) != is_too_close(brighter, a) {
+      expect_ramp_unless_too_close(a, dimmer)
+      expect_ramp_unless_too_close(a, brighter)
+    }
+  }
+}
+
+test "red has a ramp to or from each green, apart from those that are too close to it" {
+  green = Color { red: 0, green: u8(each(0x8a..0xa0)), blue: 0 }
+  expect_ramp_unless_too_close(color_of(0xff0000), green)
+}
+
+// Of all pairs, these come nearest to the limit in luminance, from above and below. They're within
+// 1e-14 of it, which a search in wider floats found.
+test "the contrast isn't rounded before it's compared with the limit" {
+  expect Ramp.between(color_of(0xc65b1b), color_of(0xa453b3)) succeeds
+  expect Ramp.between(color_of(0x0f09ba), color_of(0x4c1f4c)) fails :too_close
 }
 
 test "if no channel rises between the ends, there's a ramp, and none rises along it" (
