@@ -40,7 +40,8 @@ None.
 - The three maps share one colour scale, which is centred on 100%, and reaches at least 1% each way. It's fitted to the wells in use on the plate that's drawn, so colours can't be compared between pictures.
 - Lighter means a higher relative luminance, as WCAG defines it. So `--colours ffff00,0000ff` is accepted, although its blue rises. In the usual colours, and between two of which HIGH has no more red, green or blue than LOW, no channel rises either.
 - `--colours` gives 128 shades, from exactly LOW to exactly HIGH. They're mixed as light, and spaced so that each step changes red, green and blue by about the same total. Neighbours may be the same if the ends are close.
-- Where rounding to hex would make a shade lighter than the one before, the inner shades are moved by the least that prevents it, and by at most 8 of 255 in each channel. If that isn't enough, the pair is refused as too close in lightness.
+- Where rounding to hex would make a shade lighter than the one before, the inner shades are moved by the least that prevents it, and by at most 8 of 255 in each channel. If that isn't enough, the pair is refused as too close in lightness, though no pair with enough contrast is known to need more.
+- A pair is too close in lightness when its contrast ratio, as WCAG defines it, is below 1.1 before any rounding. The message gives that limit.
 - Once the layout has been accepted, `--colours` is refused before any simulation for, in this order: anything but two items, the first item that isn't a colour, the same colour twice, a HIGH that's lighter than LOW, and a pair that's too close in lightness.
 - In all three maps and the key, an unused well is a dashed ring on a grey square, and that whole square is hatched with dark diagonal lines. They're the same in any colours and on any plate, are plain to see at half size, and never reach a well in use. An unused well is never crossed. Pointing at it shows `A1 unused`, and the key explains it when there is one. The blended background and the caption's count come from wells in use alone.
 - The picture is saved whether the layout passes or fails, and replaces any file of that name. A refused layout saves nothing.

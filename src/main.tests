@@ -483,7 +483,7 @@ table BadColours | value: Str             | message: Str {
   named          | "white,7f2704"         | "'white' isn't six hex digits, such as 7f2704"
   twice          | "08306B,#08306b"       | "both colours are #08306b, and they have to differ"
   dark_first     | "000000,ffffff"        | "#ffffff is lighter than #000000, and a higher reading is never lighter, so put the lighter colour first"
-  as_light       | "ff0000,009400"        | "#ff0000 and #009400 are too close in lightness to blend smoothly without a higher reading being lighter"
+  as_light       | "ff0000,009400"        | "#ff0000 and #009400 are too close in lightness to blend smoothly, so choose two whose contrast ratio is at least 1.1"
 }
 
 test "colours that can't be used are refused before any simulation, and nothing is saved"

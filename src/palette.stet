@@ -1,4 +1,5 @@
 // The heat maps' colours, which run from light for a low reading to dark for a high one.
+import arrays
 import colors { srgb_to_linear }
 import shading { Rgb, srgb }
 import ./percent { Percent }
@@ -21,14 +22,26 @@ fn Color.from_light(light: Rgb) -> Color {
 // luminances is exact.
 const full_light = 1_000_000_000_000
 
+fn light_of(value: Int) -> F64 { srgb_to_linear(F64(value) / 255.0) }
+
 const channel_light: List<Int> = List.filled_by(256, value => {
-  light = srgb_to_linear(F64(value) / 255.0) * F64(full_light)
+  light = light_of(value) * F64(full_light)
   light.round().to_int() else panic("a channel's light is finite")
 })
 
 // How light a colour is: its relative luminance, with WCAG's weights.
 fn Color.luminance(self) -> Int {
   2126 * channel_light[@red] + 7152 * channel_light[@green] + 722 * channel_light[@blue]
+}
+
+// WCAG's contrast ratio. This can't use `luminance`, whose rounding would put 97 pairs on the wrong
+// side of `min_contrast`.
+fn contrast(lighter: Color, darker: Color) -> F64 {
+  [above, below] = arrays.map([lighter, darker], color => {
+    0.2126 * light_of(color.red) + 0.7152 * light_of(color.green) + 0.0722 * light_of(color.blue)
+  })
+
+  (above + 0.05) / (below + 0.05)
 }
 
 // Such a colour is no lighter by any measure, or to a colour-blind eye.
@@ -129,6 +142,9 @@ fn ramp_within(low: Color, high: Color, reach: Int) -> Ramp? {
 // before. Shades are nudged to prevent that, but any further than this would show as stripes.
 const max_nudge = 8
 
+// Between ends with less contrast, the shades show as bands, which look like steps in the readings.
+pub const min_contrast = 1.1
+
 // Why no ramp can run between two colours.
 pub type Misfit = same_color | gets_lighter | too_close
 
@@ -140,6 +156,7 @@ pub fn Ramp.between(low: Color, high: Color) -> Ramp {
 
   if low == high { fail Misfit.same_color }
   if high.luminance() > low.luminance() { fail Misfit.gets_lighter }
+  if contrast(low, high) < min_contrast { fail Misfit.too_close }
 
   for reach in 0..=max_nudge {
     if ramp_within(low, high, reach) is some(ramp) { return ramp }

@@ -77,17 +77,17 @@ fn expect_smooth_and_never_lighter(low: Color, high: Color, max_step: Int) {
   for at in 1..shades.size { expect luminance(shades[at]) <= luminance(shades[at - 1]) }
 }
 
-// In all but the first three, some channel rises. The last three are nearly as light at both ends.
-table Pair       | low: u32 | high: u32 | max_step: Int {
-  cream_brown    | 0xfff5eb | 0x7f2704  | 5
-  blues          | 0xf7fbff | 0x08306b  | 5
-  one_step_apart | 0x808080 | 0x80807f  | 1
-  yellow_purple  | 0xfde725 | 0x440154  | 7
-  yellow_blue    | 0xffff00 | 0x0000ff  | 7
-  red_blue       | 0xff0000 | 0x0000ff  | 9
-  blue_red       | 0x1f77b4 | 0xd62728  | 7
-  grey_red       | 0x808080 | 0xff0000  | 10
-  red_grey       | 0xff0000 | 0x7f7f7f  | 16
+// In all but the first three, some channel rises. The last three have barely enough contrast.
+table Pair      | low: u32 | high: u32 | max_step: Int {
+  cream_brown   | 0xfff5eb | 0x7f2704  | 5
+  blues         | 0xf7fbff | 0x08306b  | 5
+  palest_greys  | 0xffffff | 0xf3f3f3  | 1
+  yellow_purple | 0xfde725 | 0x440154  | 7
+  yellow_blue   | 0xffff00 | 0x0000ff  | 7
+  red_blue      | 0xff0000 | 0x0000ff  | 9
+  blue_red      | 0x1f77b4 | 0xcf2425  | 7
+  grey_red      | 0x878787 | 0xff0000  | 10
+  red_grey      | 0xff0000 | 0x787878  | 16
 }
 
 test "a ramp runs smoothly between its exact ends, and is refused the other way round" {
@@ -98,6 +98,13 @@ test "a ramp runs smoothly between its exact ends, and is refused the other way 
 
 expect Ramp.between(color_of(0x08306b), color_of(0x08306b)) fails :same_color
 expect Ramp.between(color_of(0xff0000), color_of(0x009400)) fails :too_close
+
+test "pairs that can be blended without getting lighter are still refused for their contrast" {
+  (low, high) =
+    each((0x808080, 0x80807f), (0x1f77b4, 0xd62728), (0x808080, 0xff0000), (0xff0000, 0x7f7f7f))
+  expect Ramp.between(color_of(u32(low)), color_of(u32(high))) fails :too_close
+  expect Ramp.between(color_of(u32(high)), color_of(u32(low))) fails :gets_lighter
+}
 
 // WCAG's contrast runs from 1 to 21.
 fn is_too_close(low: Color, high: Color) -> Bool {
@@ -148,13 +155,18 @@ test "the contrast isn't rounded before it's compared with the limit" {
   expect Ramp.between(color_of(0x0f09ba), color_of(0x4c1f4c)) fails :too_close
 }
 
-test "if no channel rises between the ends, there's a ramp, and none rises along it" (
+test "if no channel rises between two ends with enough contrast, none rises along their ramp" (
   a: Color,
   b: Color,
 ) {
   if a == b { return }
   low = Color { red: max(a.red, b.red), green: max(a.green, b.green), blue: max(a.blue, b.blue) }
   high = Color { red: min(a.red, b.red), green: min(a.green, b.green), blue: min(a.blue, b.blue) }
+  if is_too_close(low, high) {
+    expect Ramp.between(low, high) fails :too_close
+    return
+  }
+
   expect_smooth_and_never_lighter(low, high, max_step: 7)
 
   shades = shades_between(low, high).map(channels)

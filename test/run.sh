@@ -43,12 +43,12 @@ expect_exit 3 sh -c '"$@" 2> /dev/full' sh "$PROGRAM" --plate 96 --controls A1:B
 expect_exit 1 "$PROGRAM" --plate 300x400 --controls A1:B2 $effects --plates 10 --out large.svg
 expect_text large.svg '<title>KN400 '
 
-# Other colours change no word of the report. These two are among the hardest to blend.
+# Other colours change no word of the report. These two have barely enough contrast.
 mv out usual
 expect_exit 1 "$PROGRAM" --plate 300x400 --controls A1:B2 $effects --plates 10 --out large.svg \
-  --colours '#06FFFF, 9dff00'
+  --colours '#06FFFF, 91f300'
 cmp usual out
-expect_text large.svg "<rect x='254' width='2' height='20' fill='#9dff00'/>"
+expect_text large.svg "<rect x='254' width='2' height='20' fill='#91f300'/>"
 
 # On such a plate too, the list from --trim can be given back to --unused.
 large='--plate 300x400 --controls B2,B399,KM2 --unused rim --drift 5 --edge 2 --tolerance 1 --plates 10'
