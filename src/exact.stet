@@ -76,6 +76,15 @@ pub fn fit(layout: Layout, readings: [Int]) -> Plane {
   Equations(controls).solve(moments(controls, values))
 }
 
+pub proof fn only_the_controls_are_fitted(layout: Layout, some_readings: [Int], others: [Int]) {
+  require some_readings.size == layout.plate.well_count(), others.size == some_readings.size
+  require every well in layout.controls {
+    some_readings[layout.plate.index_of(well)] == others[layout.plate.index_of(well)]
+  }
+
+  claim identical(fit(layout, some_readings), fit(layout, others))
+}
+
 // How many times a fit magnifies noise in the controls' readings.
 pub type Gain = Decimal(1)
 

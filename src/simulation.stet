@@ -50,15 +50,18 @@ fn Experiment.readings(self, number: Int) -> List<F64> {
   })
 }
 
+fn Experiment.hundredths_without_drift(self) -> List<Int> {
+  plate = @layout.plate
+  plate.wells().map(well => {
+    if plate.is_edge(well) { true_signal.units - @edge_loss.units } else { true_signal.units }
+  })
+}
+
 // With no drift, every reading is a whole number of hundredths, so a residual can be exactly
 // halfway between two. These are worked out exactly, so that it's rounded away from zero.
 fn Experiment.residuals_without_drift(self) -> List<Percent> {
-  plate = @layout.plate
-  wells = plate.wells()
-  hundredths = wells.map(well => {
-    if plate.is_edge(well) { true_signal.units - @edge_loss.units } else { true_signal.units }
-  })
-
+  wells = @layout.plate.wells()
+  hundredths = @hundredths_without_drift()
   plane = exact.fit(@layout, hundredths)
   List.filled_by(wells.size, at => Percent.units(plane.residual(wells[at], hundredths[at])))
 }
@@ -103,6 +106,15 @@ pub fn Experiment.simulate(self, number: Int) -> Maps {
     } else {
       only_in_use(in_use, at => percent.nearest(raw[at] - fitted[at]) + true_signal)
     },
+  }
+}
+
+// A survey relies on this to simulate just one of them.
+pub proof fn plates_without_drift_are_alike(experiment: Experiment, number: Int, other: Int) {
+  require experiment.drift == 0
+
+  claim if experiment.simulate(number) returns these {
+    experiment.simulate(other) returns _ and identical(experiment.simulate(other), these)
   }
 }
 
@@ -154,10 +166,46 @@ pub proof fn an_unused_rim_hides_the_edge_loss(
     if Experiment { ..experiment, edge_loss }.simulate(number) returns those { these == those }
   }
 
-  if experiment.readings(number) returns these {
-    if Experiment { ..experiment, edge_loss }.readings(number) returns those {
+  if experiment.simulate(number) returns these {
+    if Experiment { ..experiment, edge_loss }.simulate(number) returns those {
       prove every at in 0..plate.well_count() {
-        if not plate.is_edge(plate.well_at(at)) { identical(these[at], those[at]) }
+        these.raw[at] == those.raw[at]
+          and these.fitted[at] == those.fitted[at]
+          and these.corrected[at] == those.corrected[at]
+      } by {
+        if not plate.is_edge(plate.well_at(at)) {
+          edge_loss_reaches_no_inner_well(experiment, edge_loss, number, at)
+        }
+      }
+    }
+  }
+}
+
+// Edge loss can only reach an inner well through a control on the rim.
+proof fn edge_loss_reaches_no_inner_well(
+  experiment: Experiment,
+  edge_loss: Strength,
+  number: Int,
+  at: Size,
+) {
+  spec plate = experiment.layout.plate
+  spec other = Experiment { ..experiment, edge_loss }
+
+  require every well in experiment.layout.controls { not plate.is_edge(well) }
+  require at < plate.well_count(), not plate.is_edge(plate.well_at(at))
+
+  claim if experiment.simulate(number) returns these {
+    if other.simulate(number) returns those {
+      these.raw[at] == those.raw[at]
+        and these.fitted[at] == those.fitted[at]
+        and these.corrected[at] == those.corrected[at]
+    }
+  }
+
+  if experiment.readings(number) returns these {
+    if other.readings(number) returns those {
+      prove every index in 0..plate.well_count() {
+        if not plate.is_edge(plate.well_at(index)) { identical(these[index], those[index]) }
       }
 
       prove every well in experiment.layout.controls {
@@ -165,6 +213,58 @@ pub proof fn an_unused_rim_hides_the_edge_loss(
       }
 
       planes.only_the_controls_are_fitted(experiment.layout, these, those)
+    }
+  }
+
+  edge_loss_changes_no_exact_inner_residual(experiment, edge_loss)
+  where_a_corrected_reading_comes_from(experiment, number, at)
+  where_a_corrected_reading_comes_from(other, number, at)
+}
+
+proof fn where_a_corrected_reading_comes_from(experiment: Experiment, number: Int, at: Size) {
+  require at < experiment.layout.plate.well_count()
+
+  claim if experiment.simulate(number) returns maps {
+    if maps.corrected[at] is some(reading) and experiment.drift == 0 {
+      experiment.residuals_without_drift() returns _
+        and reading == experiment.residuals_without_drift()[at] + true_signal
+    }
+  }
+
+  claim if experiment.simulate(number) returns maps {
+    if maps.corrected[at] is some(reading) and experiment.drift != 0 {
+      spec raw = experiment.readings(number)
+      spec fitted = planes.fit(experiment.layout, raw).at(experiment.layout.plate.well_at(at))
+      reading == percent.nearest(raw[at] - fitted) + true_signal
+    }
+  }
+}
+
+proof fn edge_loss_changes_no_exact_inner_residual(experiment: Experiment, edge_loss: Strength) {
+  spec plate = experiment.layout.plate
+  spec other = Experiment { ..experiment, edge_loss }
+
+  require every well in experiment.layout.controls { not plate.is_edge(well) }
+
+  claim if experiment.residuals_without_drift() returns these {
+    if other.residuals_without_drift() returns those {
+      every at in 0..plate.well_count() {
+        if not plate.is_edge(plate.well_at(at)) { these[at] == those[at] }
+      }
+    }
+  }
+
+  if experiment.hundredths_without_drift() returns these {
+    if other.hundredths_without_drift() returns those {
+      prove every at in 0..plate.well_count() {
+        if not plate.is_edge(plate.well_at(at)) { these[at] == those[at] }
+      }
+
+      prove every well in experiment.layout.controls {
+        these[plate.index_of(well)] == those[plate.index_of(well)]
+      }
+
+      exact.only_the_controls_are_fitted(experiment.layout, these, those)
     }
   }
 }

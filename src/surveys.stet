@@ -121,7 +121,21 @@ pub fn run(experiment: Experiment, plate_count: PlateCount, tolerance: Tolerance
   var maps = experiment.simulate(1)
   for done in 0..plate_count {
     invariant every earlier in 0..done { experiment.simulate(earlier + 1) returns _ }
+    invariant if done == 0 or experiment.drift == 0 { identical(maps, experiment.simulate(1)) }
+    invariant survey.plate_count == plate_count and survey.tolerance == tolerance
+    invariant survey.failed_plates >= 0 and has_missed.size == plate.well_count()
     invariant survey.passed() == not has_missed.has(true)
+    invariant survey.passed() == not survey.shows_a_miss()
+    invariant survey.passed() == every earlier in 0..done {
+      all_within(experiment.simulate(earlier + 1).corrected, tolerance)
+    }
+
+    invariant every earlier in 0..done {
+      every found in experiment.simulate(earlier + 1).corrected {
+        if found is some(reading) { survey.covers(reading) }
+      }
+    }
+
     invariant every at in 0..has_missed.size {
       has_missed[at] == any earlier in 0..done {
         is_off(experiment.simulate(earlier + 1).corrected, at, tolerance)
@@ -131,11 +145,27 @@ pub fn run(experiment: Experiment, plate_count: PlateCount, tolerance: Tolerance
     // With no drift every plate is like the first, whose exact residuals are slow to work out.
     plate_number = done + 1
     if done > 0 and experiment.drift > 0 { maps = experiment.simulate(plate_number) }
+    proof if experiment.drift == 0 {
+      simulation.plates_without_drift_are_alike(experiment, 1, plate_number)
+    }
+
+    prove experiment.simulate(plate_number) returns _
+    prove identical(maps, experiment.simulate(plate_number))
+    spec had_missed = has_missed
     if maps.corrected.any(reading => is_miss(reading, tolerance)) {
       survey.failed_plates += 1
       for index, reading in maps.corrected {
+        invariant has_missed.size == had_missed.size and every at in 0..has_missed.size {
+          has_missed[at]
+            == (had_missed[at] or (at < index and is_off(maps.corrected, at, tolerance)))
+        }
+
         if is_miss(reading, tolerance) { has_missed[index] = true }
       }
+    }
+
+    prove every at in 0..has_missed.size {
+      has_missed[at] == (had_missed[at] or is_off(maps.corrected, at, tolerance))
     }
 
     survey.note_worst(plate, plate_number, maps)
