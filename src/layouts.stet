@@ -197,7 +197,18 @@ pub fn Layout.with_unused(self, blocks: [Block]) -> Layout {
 }
 
 pub fn Layout.uses_an_inner_well(self) -> Bool {
-  @plate.wells().any(well => not @plate.is_edge(well) and not @unused.has(well))
+  claim result == any well: Well {
+    0 < well.row < @plate.rows - 1
+      and 0 < well.column < @plate.columns - 1
+      and not @unused.has(well)
+  }
+
+  wells = @plate.wells()
+  prove every well: Well {
+    if @plate.has(well) { wells[@plate.index_of(well)] == well }
+  }
+
+  wells.any(well => not @plate.is_edge(well) and not @unused.has(well))
 }
 
 pub proof fn the_rim_is_every_edge_well(plate: Plate, well: Well) {

@@ -153,6 +153,7 @@ pub fn Ramp.between(low: Color, high: Color) -> Ramp {
   claim if succeeds { result.color(0) == low and result.color(darkest) == high }
   claim (fails Misfit.same_color) == (low == high)
   claim (fails Misfit.gets_lighter) == (high.luminance() > low.luminance())
+  claim if contrast(low, high) < 1.1 { fails }
 
   if low == high { fail Misfit.same_color }
   if high.luminance() > low.luminance() { fail Misfit.gets_lighter }
