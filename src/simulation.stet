@@ -260,10 +260,6 @@ proof fn edge_loss_changes_no_exact_inner_residual(experiment: Experiment, edge_
         if not plate.is_edge(plate.well_at(at)) { these[at] == those[at] }
       }
 
-      prove every well in experiment.layout.controls {
-        these[plate.index_of(well)] == those[plate.index_of(well)]
-      }
-
       exact.only_the_controls_are_fitted(experiment.layout, these, those)
     }
   }

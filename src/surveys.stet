@@ -122,7 +122,6 @@ pub fn run(experiment: Experiment, plate_count: PlateCount, tolerance: Tolerance
   for done in 0..plate_count {
     invariant every earlier in 0..done { experiment.simulate(earlier + 1) returns _ }
     invariant if done == 0 or experiment.drift == 0 { identical(maps, experiment.simulate(1)) }
-    invariant survey.plate_count == plate_count and survey.tolerance == tolerance
     invariant survey.failed_plates >= 0 and has_missed.size == plate.well_count()
     invariant survey.passed() == not has_missed.has(true)
     invariant survey.passed() == not survey.shows_a_miss()
