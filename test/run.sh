@@ -59,5 +59,12 @@ expect_text out 'Sample wells to give up: none'
 expect_text large.svg '<title>KN400 unused<'
 python3 -c 'from xml.etree import ElementTree; ElementTree.parse("large.svg")'
 
+# The exact figures hold up with a million controls, and with three that are barely out of line.
+still='--plate 1000x1000 --drift 0 --edge 100 --tolerance 5 --plates 1'
+expect_exit 1 "$PROGRAM" $still --controls A1:ALL1000
+expect_text out '-99.60% in A1 '
+expect_exit 1 "$PROGRAM" $still --controls A1,ALK998,ALL999
+expect_text out 'magnifies noise in the controls up to 1410680.7 times'
+
 expect_exit 0 "$PROGRAM" --help
 expect_text out usage
