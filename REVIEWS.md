@@ -1,4 +1,5 @@
 # Reviews
+The owner has since settled all eight questions below. README.md and NOTES.md say what holds now.
 
 ## 2027-01-07, after `--colours` (9e82e51)
 **No bug found.**
