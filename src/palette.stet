@@ -1,5 +1,4 @@
 // The heat maps' colours, which run from light for a low reading to dark for a high one.
-import arrays
 import colors { srgb_to_linear }
 import shading { Rgb, srgb }
 import ./percent { Percent }
@@ -34,14 +33,14 @@ fn Color.luminance(self) -> Int {
   2126 * channel_light[@red] + 7152 * channel_light[@green] + 722 * channel_light[@blue]
 }
 
+fn Color.unrounded_luminance(self) -> F64 {
+  0.2126 * light_of(@red) + 0.7152 * light_of(@green) + 0.0722 * light_of(@blue)
+}
+
 // WCAG's contrast ratio. This can't use `luminance`, whose rounding would put 97 pairs on the wrong
 // side of `min_contrast`.
 fn contrast(lighter: Color, darker: Color) -> F64 {
-  [above, below] = arrays.map([lighter, darker], color => {
-    0.2126 * light_of(color.red) + 0.7152 * light_of(color.green) + 0.0722 * light_of(color.blue)
-  })
-
-  (above + 0.05) / (below + 0.05)
+  (lighter.unrounded_luminance() + 0.05) / (darker.unrounded_luminance() + 0.05)
 }
 
 // Such a colour is no lighter by any measure, or to a colour-blind eye.
