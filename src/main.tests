@@ -11,6 +11,20 @@ fn refusal(message: Str) -> CommandResult {
   CommandResult { exit_code: 2, stderr: "platebias: {message}\n" }
 }
 
+fn saved_picture() -> pictures.Picture {
+  pictures.read(read_file("maps.svg") else panic("it was saved"))
+}
+
+fn noise_warning(gain: Str) -> Text {
+  "Warning: the fit magnifies noise in the controls up to {gain} times, so spread them out"
+}
+
+fn warnings(command: Str) -> List<Text> {
+  run = run_command(command)
+  expect run.exit_code < 2
+  run.stdout.lines().filter(line => line.contains("Warning")).map(line => copy line)
+}
+
 const edge_warning =
   "Warning: only edge wells are in use, so edge loss shrinks the residuals along with the signal"
 
@@ -22,6 +36,37 @@ const rim_loss_figures = """
   Worst error before correction    -8.00% in A1 of plate 1
   Worst residual, edge wells        0.00% in A1 of plate 1
   Worst residual, inner wells      +8.00% in B2 of plate 1
+
+  """
+
+// Each test adds its own controls.
+const drifting = "--plate 24 --drift 10 --edge 3 --tolerance 5 --plates 20"
+
+const buffered_rim = "--plate 96 --controls B2:G2,B11:G11 --drift 10 --unused rim"
+
+// README.md shows these two commands and their reports. If the figures change, a verdict that
+// someone has relied on can no longer be repeated.
+const readme_layout = "--plate 96 --controls B3,B10,G3,G10 --drift 5 --edge 2"
+const readme_example = "{readme_layout} --tolerance 5"
+
+const readme_figures = """
+  8x12 plate, 4 controls, drift up to ±5.00%, edge loss 2.00%, seed 1
+  Worst error before correction    -6.89% in G1 of plate 101
+  Worst residual, edge wells       -4.56% in H12 of plate 870
+  Worst residual, inner wells      -1.51% in G11 of plate 990
+
+  """
+
+const readme_report = "PASS: every residual on 1,000 plates stayed within ±5.00%\n{readme_figures}"
+
+const readme_trim_example = "{buffered_rim} --edge 15 --tolerance 3.5 --trim"
+
+const readme_trim_report = """
+  FAIL: 4 of 1,000 plates had a residual beyond ±3.50%
+  8x12 plate, 12 controls, 36 unused, drift up to ±10.00%, edge loss 15.00%, seed 1
+  Worst error before correction    -9.98% in G2 of plate 101
+  Worst residual, inner wells      +3.69% in E7 of plate 104
+  Sample wells to give up (10 of 48): C6:C7,D6:D7,E6:E7,F6:F7,G6:G7
 
   """
 
@@ -58,8 +103,6 @@ test "a plate with no inner wells has no line for them" with scenarios {
   })
 }
 
-const drifting = "--plate 24 --drift 10 --edge 3 --tolerance 5 --plates 20"
-
 test "the same options give the same result, and another seed gives another" with scenarios {
   with_tool(() => {
     first = run_command("{drifting} --controls A1,B6,D2")
@@ -70,31 +113,19 @@ test "the same options give the same result, and another seed gives another" wit
   })
 }
 
-// These figures were recorded from the program, and those at 5% are in README.md. If they change, a
-// verdict that someone has relied on can no longer be repeated.
 test "the README's example gives its recorded figures" with scenarios {
   with_tool(() => {
-    example = "--plate 96 --controls B3,B10,G3,G10 --drift 5 --edge 2"
-    figures = """
-      8x12 plate, 4 controls, drift up to ±5.00%, edge loss 2.00%, seed 1
-      Worst error before correction    -6.89% in G1 of plate 101
-      Worst residual, edge wells       -4.56% in H12 of plate 870
-      Worst residual, inner wells      -1.51% in G11 of plate 990
-
-      """
-
-    pass = "PASS: every residual on 1,000 plates stayed within ±5.00%"
-    expect run_command("{example} --tolerance 5") == CommandResult { stdout: "{pass}\n{figures}" }
+    expect run_command(readme_example) == CommandResult { stdout: readme_report }
 
     failure = "FAIL: 9 of 1,000 plates had a residual beyond ±4.30%"
-    expect run_command("{example} --tolerance 4.3")
-      == CommandResult { exit_code: 1, stdout: "{failure}\n{figures}" }
+    expect run_command("{readme_layout} --tolerance 4.3")
+      == CommandResult { exit_code: 1, stdout: "{failure}\n{readme_figures}" }
   })
 }
 
-// The start of each picture's SHA-256, recorded before wells could be left unused.
-table Recorded | options: Str | digest: Str {
-  spread       | "--plate 96 --controls B3,B10,G3,G10 --drift 5 --edge 2 --tolerance 5" | "d16462b4d033ca67"
+// The start of each picture's SHA-256, as the program gave it.
+table Recorded | options: Str   | digest: Str {
+  spread       | readme_example | "d16462b4d033ca67"
   all_edge     | "--plate 6 --controls A1,A3,B2 --drift 10 --edge 30 --tolerance 1" | "0ddc8def72a0280d"
   huddled      | "--plate 384 --controls A1:B2 --drift 5 --edge 5 --tolerance 20" | "89e5c8adb3351000"
 }
@@ -233,8 +264,6 @@ test "--show draws that plate's readings, and without it the worst plate is draw
   })
 }
 
-const buffered_rim = "--plate 96 --controls B2:G2,B11:G11 --drift 10 --unused rim"
-
 test "with the rim unused, only the other wells are judged and reported" with scenarios {
   with_tool(() => {
     report = """
@@ -249,7 +278,7 @@ test "with the rim unused, only the other wells are judged and reported" with sc
   })
 }
 
-test "a second ring of wells can be left unused too" with scenarios {
+test "the two outer rings of wells can be left unused" with scenarios {
   with_tool(() => {
     layout = "--plate 384 --controls C3:N3,C22:N22 --unused RIM,B2:B23,O2:O23,B2:O2,B23:O23"
     report = """
@@ -321,17 +350,8 @@ test "unused wells are refused after the controls, in order, and before any simu
 test "--trim lists the sample wells that missed, and without them the layout passes"
     with scenarios {
   with_tool(() => {
-    command = "{buffered_rim} --edge 15 --tolerance 3.5 --trim"
-    failure = """
-      FAIL: 4 of 1,000 plates had a residual beyond ±3.50%
-      8x12 plate, 12 controls, 36 unused, drift up to ±10.00%, edge loss 15.00%, seed 1
-      Worst error before correction    -9.98% in G2 of plate 101
-      Worst residual, inner wells      +3.69% in E7 of plate 104
-      Sample wells to give up (10 of 48): C6:C7,D6:D7,E6:E7,F6:F7,G6:G7
-
-      """
-
-    expect run_command(command) == CommandResult { exit_code: 1, stdout: failure }
+    expect run_command(readme_trim_example)
+      == CommandResult { exit_code: 1, stdout: readme_trim_report }
 
     pass = """
       PASS: every residual on 1,000 plates stayed within ±3.50%
@@ -342,7 +362,7 @@ test "--trim lists the sample wells that missed, and without them the layout pas
 
       """
 
-    expect run_command("{command} --unused C6:C7,D6:D7,E6:E7,F6:F7,G6:G7")
+    expect run_command("{readme_trim_example} --unused C6:C7,D6:D7,E6:E7,F6:F7,G6:G7")
       == CommandResult { stdout: pass }
   })
 }
@@ -404,25 +424,10 @@ test "--trim adds a last line, and changes nothing else" with scenarios {
   })
 }
 
-fn saved_picture() -> pictures.Picture {
-  pictures.read(read_file("maps.svg") else panic("it was saved"))
-}
-
-const readme_example = "--plate 96 --controls B3,B10,G3,G10 --drift 5 --edge 2 --tolerance 5"
-
 test "--colours gives the two ends of the legend's bar" with scenarios {
   with_tool(() => {
-    report = """
-      PASS: every residual on 1,000 plates stayed within ±5.00%
-      8x12 plate, 4 controls, drift up to ±5.00%, edge loss 2.00%, seed 1
-      Worst error before correction    -6.89% in G1 of plate 101
-      Worst residual, edge wells       -4.56% in H12 of plate 870
-      Worst residual, inner wells      -1.51% in G11 of plate 990
-
-      """
-
     expect run_command("{readme_example} --colours fff5eb,7f2704 --out maps.svg")
-      == CommandResult { stdout: report }
+      == CommandResult { stdout: readme_report }
 
     bar = saved_picture().legend.bar
     expect bar.first() == [0xff, 0xf5, 0xeb] and bar.last() == [0x7f, 0x27, 0x04]
@@ -432,18 +437,9 @@ test "--colours gives the two ends of the legend's bar" with scenarios {
 
 test "--colours goes with --unused, --trim and --show" with scenarios {
   with_tool(() => {
-    report = """
-      FAIL: 4 of 1,000 plates had a residual beyond ±3.50%
-      8x12 plate, 12 controls, 36 unused, drift up to ±10.00%, edge loss 15.00%, seed 1
-      Worst error before correction    -9.98% in G2 of plate 101
-      Worst residual, inner wells      +3.69% in E7 of plate 104
-      Sample wells to give up (10 of 48): C6:C7,D6:D7,E6:E7,F6:F7,G6:G7
-
-      """
-
-    command = "{buffered_rim} --edge 15 --tolerance 3.5 --trim --out maps.svg --show 101"
+    command = "{readme_trim_example} --out maps.svg --show 101"
     expect run_command("{command} --colours '#F7FBFF,#08306b'")
-      == CommandResult { exit_code: 1, stdout: report }
+      == CommandResult { exit_code: 1, stdout: readme_trim_report }
 
     bar = saved_picture().legend.bar
     expect bar.first() == [0xf7, 0xfb, 0xff] and bar.last() == [0x08, 0x30, 0x6b]
@@ -566,7 +562,8 @@ test "a layout and its mirror image both fail on a residual of exactly 1.525%" w
   })
 }
 
-test "a residual of exactly -1.675% rounds away from zero too" with scenarios {
+test "a residual of exactly -1.675% is rounded to -1.68%, and fails a tolerance of 1.67%"
+    with scenarios {
   with_tool(() => {
     report = """
       FAIL: 1 of 1 plate had a residual beyond ±1.67%
@@ -583,24 +580,14 @@ test "a residual of exactly -1.675% rounds away from zero too" with scenarios {
   })
 }
 
-fn noise_warning(gain: Str) -> Text {
-  "Warning: the fit magnifies noise in the controls up to {gain} times, so spread them out"
-}
-
-fn warnings(command: Str) -> List<Text> {
-  run = run_command(command)
-  expect run.exit_code < 2
-  run.stdout.lines().filter(line => line.contains("Warning")).map(line => copy line)
-}
-
-test "controls that touch each other still pass, with a warning" with scenarios {
+test "a warning about noise leaves a pass as a pass, and stays out of the picture" with scenarios {
   with_tool(() => {
     report = """
       PASS: every residual on 1,000 plates stayed within ±3.00%
       8x12 plate, 3 controls, 36 unused, drift up to ±5.00%, edge loss 15.00%, seed 1
       Worst error before correction    -4.99% in F4 of plate 101
       Worst residual, inner wells      -2.65% in G11 of plate 870
-      Warning: the fit magnifies noise in the controls up to 9.1 times, so spread them out
+      {noise_warning("9.1")}
 
       """
 
@@ -651,7 +638,8 @@ test "the warning about noise is the same whatever is simulated, on a pass or a 
   })
 }
 
-test "a plate that has dried out still passes, with a warning" with scenarios {
+test "a rim that has dried out passes any tolerance, with the warning about edge wells"
+    with scenarios {
   with_tool(() => {
     report = """
       PASS: every residual on 1,000 plates stayed within ±0.00%
@@ -684,9 +672,6 @@ test "the warning about edge wells needs some edge loss, and no inner well in us
   })
 }
 
-const doubly_warned =
-  "--plate 24 --controls A1,A3,B1 --unused B2:C5 --drift 10 --edge 20 --tolerance 4 --plates 50"
-
 test "the warnings come in order, between the worst wells and --trim's line" with scenarios {
   with_tool(() => {
     report = """
@@ -700,7 +685,9 @@ test "the warnings come in order, between the worst wells and --trim's line" wit
 
       """
 
-    expect run_command("{doubly_warned} --trim --colours ffffff,000000 --out maps.svg")
+    layout = "--plate 24 --controls A1,A3,B1 --unused B2:C5"
+    options = "--drift 10 --edge 20 --tolerance 4 --plates 50"
+    expect run_command("{layout} {options} --trim --colours ffffff,000000 --out maps.svg")
       == CommandResult { exit_code: 1, stdout: report }
     expect read_file("maps.svg") is some(svg) and not svg.contains("Warning")
   })

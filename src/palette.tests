@@ -99,7 +99,7 @@ test "a ramp runs smoothly between its exact ends, and is refused the other way 
 expect Ramp.between(color_of(0x08306b), color_of(0x08306b)) fails :same_color
 expect Ramp.between(color_of(0xff0000), color_of(0x009400)) fails :too_close
 
-test "pairs that can be blended without getting lighter are still refused for their contrast" {
+test "too little contrast is refused, even between ends that could blend without getting lighter" {
   (low, high) =
     each((0x808080, 0x80807f), (0x1f77b4, 0xd62728), (0x808080, 0xff0000), (0xff0000, 0x7f7f7f))
   expect Ramp.between(color_of(u32(low)), color_of(u32(high))) fails :too_close

@@ -50,7 +50,7 @@ test "only the controls are read" (seed: u64) {
   expect fit(layout, blanked) == fit(layout, readings)
 }
 
-test "controls that are barely out of line on a large plate still give the tilt" {
+test "controls that are barely out of line on a large plate give the tilt" {
   // Rows 0, 700 and 701 with columns 0, 699 and 700 enclose half of one well's area.
   layout = layout_of("702x702", "A1,ZY700,ZZ701")
   tilt = Plane { at_first_well: 100.0, per_row: 0.013, per_column: -0.007 }
