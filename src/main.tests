@@ -5,7 +5,7 @@ import ./pictures
 
 pub fn with_tool(scene: fn()) { scenarios.run(main, autostart: false, scene) }
 
-fn saved_picture() -> pictures.Picture {
+pub fn saved_picture() -> pictures.Picture {
   pictures.read(read_file("maps.svg") else panic("it was saved"))
 }
 
@@ -19,7 +19,7 @@ fn warnings(command: Str) -> List<Text> {
   run.stdout.lines().filter(line => line.contains("Warning")).map(line => copy line)
 }
 
-const edge_warning =
+pub const edge_warning =
   "Warning: only edge wells are in use, so edge loss shrinks the residuals along with the signal"
 
 // With no drift, the answers can be worked out by hand.
@@ -36,7 +36,7 @@ const rim_loss_figures = """
 // Each test adds its own controls.
 pub const drifting = "--plate 24 --drift 10 --edge 3 --tolerance 5 --plates 20"
 
-const buffered_rim = "--plate 96 --controls B2:G2,B11:G11 --drift 10 --unused rim"
+pub const buffered_rim = "--plate 96 --controls B2:G2,B11:G11 --drift 10 --unused rim"
 
 // README.md shows these two commands and their reports. If the figures change, a verdict that
 // someone has relied on can no longer be repeated.
@@ -53,9 +53,9 @@ const readme_figures = """
 
 const readme_report = "PASS: every residual on 1,000 plates stayed within ±5.00%\n{readme_figures}"
 
-const readme_trim_example = "{buffered_rim} --edge 15 --tolerance 3.5 --trim"
+pub const readme_trim_example = "{buffered_rim} --edge 15 --tolerance 3.5 --trim"
 
-const readme_trim_report = """
+pub const readme_trim_report = """
   FAIL: 4 of 1,000 plates had a residual beyond ±3.50%
   8x12 plate, 12 controls, 36 unused, drift up to ±10.00%, edge loss 15.00%, seed 1
   Worst error before correction    -9.98% in G2 of plate 101
@@ -114,146 +114,6 @@ test "the README's example gives its recorded figures" with scenarios {
     failure = "FAIL: 9 of 1,000 plates had a residual beyond ±4.30%"
     expect run_command("{readme_layout} --tolerance 4.3")
       == CommandResult { exit_code: 1, stdout: "{failure}\n{readme_figures}" }
-  })
-}
-
-test "with the rim unused, only the other wells are judged and reported" with scenarios {
-  with_tool(() => {
-    report = """
-      PASS: every residual on 1,000 plates stayed within ±4.00%
-      8x12 plate, 12 controls, 36 unused, drift up to ±10.00%, edge loss 15.00%, seed 1
-      Worst error before correction    -9.98% in G2 of plate 101
-      Worst residual, inner wells      +3.69% in E7 of plate 104
-
-      """
-
-    expect run_command("{buffered_rim} --edge 15 --tolerance 4") == CommandResult { stdout: report }
-  })
-}
-
-test "the two outer rings of wells can be left unused" with scenarios {
-  with_tool(() => {
-    layout = "--plate 384 --controls C3:N3,C22:N22 --unused RIM,B2:B23,O2:O23,B2:O2,B23:O23"
-    report = """
-      PASS: every residual on 200 plates stayed within ±4.00%
-      16x24 plate, 24 controls, 144 unused, drift up to ±10.00%, edge loss 15.00%, seed 7
-      Worst error before correction    -9.82% in K3 of plate 139
-      Worst residual, inner wells      -3.78% in C12 of plate 1
-
-      """
-
-    expect run_command("{layout} --drift 10 --edge 15 --tolerance 4 --plates 200 --seed 7")
-      == CommandResult { stdout: report }
-  })
-}
-
-test "with the inner wells unused, there's no line for them" with scenarios {
-  with_tool(() => {
-    report = """
-      PASS: every residual on 3 plates stayed within ±0.00%
-      8x12 plate, 4 controls, 60 unused, drift up to ±0.00%, edge loss 8.00%, seed 1
-      Worst error before correction    -8.00% in A1 of plate 1
-      Worst residual, edge wells        0.00% in A1 of plate 1
-      {edge_warning}
-
-      """
-
-    expect run_command("{rim_loss} --tolerance 0 --unused B2:G6 --unused B6:G11")
-      == CommandResult { stdout: report }
-  })
-}
-
-test "with the rim unused, --edge changes only its own printed figure" (
-  edge: Strength,
-  tolerance: Strength,
-  seed: u64,
-) with scenarios {
-  with_tool(() => {
-    command = "{buffered_rim} --tolerance {tolerance} --seed {seed} --plates 5 --out -"
-    sealed = run_command("{command} --edge 0")
-    expect sealed.exit_code < 2
-    expect run_command("{command} --edge {edge}") == CommandResult {
-      exit_code: sealed.exit_code,
-      stdout: sealed.stdout.replace("edge loss 0.00%", "edge loss {edge}%"),
-      stderr: sealed.stderr.replace("edge loss 0.00%", "edge loss {edge}%"),
-    }
-  })
-}
-
-test "--trim lists the sample wells that missed, and without them the layout passes"
-    with scenarios {
-  with_tool(() => {
-    expect run_command(readme_trim_example)
-      == CommandResult { exit_code: 1, stdout: readme_trim_report }
-
-    pass = """
-      PASS: every residual on 1,000 plates stayed within ±3.50%
-      8x12 plate, 12 controls, 46 unused, drift up to ±10.00%, edge loss 15.00%, seed 1
-      Worst error before correction    -9.98% in G2 of plate 101
-      Worst residual, inner wells      -3.42% in G8 of plate 809
-      Sample wells to give up: none
-
-      """
-
-    expect run_command("{readme_trim_example} --unused C6:C7,D6:D7,E6:E7,F6:F7,G6:G7")
-      == CommandResult { stdout: pass }
-  })
-}
-
-test "--trim leaves out wells that are already unused" with scenarios {
-  with_tool(() => {
-    layout = "--plate 24 --controls B2,B5,C3 --unused a4:A1,A2 --unused D3"
-    report = """
-      FAIL: 1 of 1 plate had a residual beyond ±5.00%
-      4x6 plate, 3 controls, 5 unused, drift up to ±0.00%, edge loss 10.00%, seed 1
-      Worst error before correction   -10.00% in A5 of plate 1
-      Worst residual, edge wells      -10.00% in A5 of plate 1
-      Worst residual, inner wells       0.00% in B2 of plate 1
-      Sample wells to give up (11 of 16): A5:A6,B1,B6,C1,C6,D1:D2,D4:D6
-
-      """
-
-    expect run_command("{layout} --drift 0 --edge 10 --tolerance 5 --plates 1 --trim")
-      == CommandResult { exit_code: 1, stdout: report }
-  })
-}
-
-test "--trim names the controls that missed, if any did" with scenarios {
-  with_tool(() => {
-    report = """
-      FAIL: 297 of 1,000 plates had a residual beyond ±4.00%
-      8x12 plate, 16 controls, drift up to ±10.00%, edge loss 2.00%, seed 1
-      Worst error before correction   -11.78% in H12 of plate 884
-      Worst residual, edge wells       -5.21% in H7 of plate 809
-      Worst residual, inner wells      +7.38% in E6 of plate 939
-      Giving up wells can't help, since these controls missed: H1,H12
-
-      """
-
-    expect run_command(
-      "--plate 96 --controls A1:H1,A12:H12 --drift 10 --edge 2 --tolerance 4 --trim"
-    ) == CommandResult { exit_code: 1, stdout: report }
-  })
-}
-
-test "the counts of unused and sample wells have no commas" with scenarios {
-  with_tool(() => {
-    layout = "--plate 3456 --controls A1,A2,B1 --unused Y1:AV72"
-    lines =
-      run_command("{layout} --drift 0 --edge 8 --tolerance 5 --plates 1 --trim").stdout.lines()
-    expect lines[1].starts_with("48x72 plate, 3 controls, 1728 unused, drift")
-    expect lines[6].starts_with("Sample wells to give up (1610 of 1725): B2:B71,C2:C71,")
-  })
-}
-
-test "--trim adds a last line, and changes nothing else" with scenarios {
-  controls = each("A1,B6,D2", "A1:D6", "B2:C5 --unused rim")
-  with_tool(() => {
-    command = "{drifting} --controls {controls} --out -"
-    plain = run_command(command)
-    trimmed = run_command("{command} --trim")
-    expect trimmed.exit_code == plain.exit_code < 2 and trimmed.stdout == plain.stdout
-    expect trimmed.stderr.strip_prefix(plain.stderr) is some(rest) and rest.lines().size == 1
   })
 }
 
@@ -486,17 +346,5 @@ test "the warnings come in order, between the worst wells and --trim's line" wit
     expect run_command("{layout} {options} --trim --colours ffffff,000000 --out maps.svg")
       == CommandResult { exit_code: 1, stdout: report }
     expect read_file("maps.svg") is some(svg) and not svg.contains("Warning")
-  })
-}
-
-test "in black and white, the unused columns are hatched, and the pale rows aren't" with scenarios {
-  with_tool(() => {
-    layout = "--plate 384 --controls C3,C22,N3,N22 --unused A1:P1,A24:P24"
-    options = "--drift 5 --edge 2 --tolerance 5 --colours ffffff,000000 --out maps.svg"
-    expect run_command("{layout} {options}").exit_code == 0
-
-    squares =
-      List.filled_by(32, at => pictures.Square { x: at % 2 * 23 * 16, y: at / 2 * 16, side: 16 })
-    for panel in saved_picture().panels { expect panel.hatched == squares }
   })
 }
