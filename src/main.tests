@@ -26,6 +26,7 @@ const rim_loss_figures = """
 // Each test that uses this adds its own controls.
 pub const drifting = "--plate 24 --drift 10 --edge 3 --tolerance 5 --plates 20"
 
+// Each test that uses this adds its own edge loss and tolerance.
 pub const buffered_rim = "--plate 96 --controls B2:G2,B11:G11 --drift 10 --unused rim"
 
 // README.md shows these two commands and their reports. If the figures change, a verdict that

@@ -28,6 +28,10 @@ test "--show is refused for a plate that isn't simulated, and without --out" wit
     expect run_command("{command} --out - --show 4")
       == refusal("--show is above --plates (see --help)")
     expect run_command("{command} --show 3") == refusal("--show needs --out (see --help)")
+
+    expect run_command("{readme_example} --plates 20 --show 21 --out maps.svg")
+      == refusal("--show is above --plates (see --help)")
+    expect read_file("maps.svg") is none
   })
 }
 
@@ -42,6 +46,8 @@ test "controls that aren't wells of the plate are refused" with scenarios {
   with_tool(() => {
     expect run_command("{drifting} --controls A1,B2,E1")
       == refusal("the controls reach E1, off the 4x6 plate")
+    expect run_command("{drifting} --controls A1,B6,C2:E3")
+      == refusal("the controls reach E3, off the 4x6 plate")
     expect run_command("{drifting} --controls A1,2B")
       == refusal("'2B' isn't a well such as B7, or a block such as A1:H2")
   })
@@ -61,9 +67,10 @@ test "a refused layout saves nothing" with scenarios {
   })
 }
 
-// The first three have several faults, of which the earliest kind is reported.
+// The first four have several faults, of which the earliest kind is reported.
 table BadUnused   | options: Str                        | message: Str {
   in_line         | "A1,B2,C3 --unused A1,I1,x"         | "the controls are all in one line, so no plane can be fitted"
+  slanting        | "H1,F4,D7,B10 --unused I1"          | "the controls are all in one line, so no plane can be fitted"
   unreadable      | "A1:B2 --unused A1,I1 --unused x,y" | "'x' isn't a well such as B7, a block such as A1:H2, or rim"
   off_plate       | "A1:B2 --unused A1 --unused I1"     | "the unused wells reach I1, off the 8x12 plate"
   control         | "H5,B2,C12,G11 --unused rim"        | "C12 is both a control and unused"
@@ -89,6 +96,7 @@ table BadColours | value: Str             | message: Str {
   named          | "white,7f2704"         | "'white' isn't six hex digits, such as 7f2704"
   twice          | "08306B,#08306b"       | "both colours are #08306b, and they have to differ"
   dark_first     | "000000,ffffff"        | "#ffffff is lighter than #000000, and a higher reading is never lighter, so put the lighter colour first"
+  purple_first   | "440154,fde725"        | "#fde725 is lighter than #440154, and a higher reading is never lighter, so put the lighter colour first"
   as_light       | "ff0000,009400"        | "#ff0000 and #009400 are too close in lightness to blend smoothly, so choose two whose contrast ratio is at least 1.1"
 }
 

@@ -52,9 +52,11 @@ test "a kill, a power loss or a failing disk leaves the earlier picture or the w
 }
 
 test "a picture that can't be saved isn't mistaken for a verdict" with scenarios {
+  command = each("{rim_loss} --tolerance 8", copy readme_example)
   with_tool(() => {
-    run = run_command("{rim_loss} --tolerance 8 --out nowhere/maps.svg")
-    expect run.exit_code == 3 and run.stdout == ""
+    run = run_command("{command} --out nowhere/maps.svg")
+    expect run.exit_code == 3 and run.stdout == "" and read_file("nowhere/maps.svg") is none
+    expect run.stderr.starts_with("platebias: the output was lost: ")
     expect run.stderr.contains("no such file or folder")
   })
 }

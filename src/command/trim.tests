@@ -40,6 +40,27 @@ test "--trim leaves out wells that are already unused" with scenarios {
   })
 }
 
+test "--trim's list goes on past row Z, and a control counts once however it's written"
+    with scenarios {
+  with_tool(() => {
+    layout = "--plate 28x4 --controls b02,AA3 --controls B2,n3:m2 --unused AB1:AB2"
+    wells = "A1:A4,B1,B4,C1,C4,D1,D4,E1,E4,F1,F4,G1,G4,H1,H4,I1,I4,J1,J4,K1,K4,L1,L4,M1,M4,N1,N4,"
+      + "O1,O4,P1,P4,Q1,Q4,R1,R4,S1,S4,T1,T4,U1,U4,V1,V4,W1,W4,X1,X4,Y1,Y4,Z1,Z4,AA1,AA4,AB3:AB4"
+    report = """
+      FAIL: 2 of 2 plates had a residual beyond ±12.49%
+      28x4 plate, 6 controls, 2 unused, drift up to ±0.00%, edge loss 12.50%, seed 1
+      Worst error before correction   -12.50% in A1 of plate 1
+      Worst residual, edge wells      -12.50% in A1 of plate 1
+      Worst residual, inner wells       0.00% in B2 of plate 1
+      Sample wells to give up (58 of 104): {wells}
+
+      """
+
+    expect run_command("{layout} --drift 0 --edge 12.5 --tolerance 12.49 --plates 2 --trim")
+      == CommandResult { exit_code: 1, stdout: report }
+  })
+}
+
 test "--trim names the controls that missed, if any did" with scenarios {
   with_tool(() => {
     report = """

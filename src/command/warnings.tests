@@ -32,6 +32,24 @@ test "a warning about noise leaves a pass as a pass, and stays out of the pictur
   })
 }
 
+test "a warning about noise leaves a fail as a fail, even with the largest seed" with scenarios {
+  with_tool(() => {
+    report = """
+      FAIL: 2 of 40 plates had a residual beyond ±6.00%
+      8x12 plate, 3 controls, drift up to ±7.50%, edge loss 0.00%, seed 18446744073709551615
+      Worst error before correction    -7.15% in H7 of plate 12
+      Worst residual, edge wells       +7.43% in H12 of plate 37
+      Worst residual, inner wells      +4.88% in G11 of plate 37
+      {noise_warning("3.1")}
+
+      """
+
+    options = "--drift 7.5 --edge 0 --tolerance 6 --plates 40 --seed 18446744073709551615"
+    expect run_command("--plate 96 --controls C10,E1,G3 {options}")
+      == CommandResult { exit_code: 1, stdout: report }
+  })
+}
+
 test "a fit that magnifies noise exactly 3 times gets no warning" with scenarios {
   with_tool(() => {
     report = """
