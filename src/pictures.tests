@@ -13,6 +13,7 @@ pub data Square { x: Int, y: Int, side: Int }
 
 // `boxed` and `crossed` are the names of the wells that have those marks.
 pub data Panel {
+  heading: Text,
   left: Int,  // This and `top` are from the picture's corner.
   top: Int,
   width: Int,
@@ -28,7 +29,17 @@ pub data Label { x: Int, reading: Percent }
 
 // `bar` has the colour of each pixel, from left to right.
 pub data Legend { top: Int, bar: List<Fill>, labels: List<Label> }
-pub data Picture { width: Int, height: Int, panels: List<Panel>, legend: Legend }
+
+// `sample` is the SVG of the mark that the label explains.
+pub data KeyEntry { x: Int, y: Int, sample: Text, hatched: List<Square>, label: Text }
+
+pub data Picture {
+  width: Int,
+  height: Int,
+  panels: List<Panel>,
+  legend: Legend,
+  key: List<KeyEntry>,
+}
 
 fn between(text: Str, start: Str, end: Str) -> Text {
   (_, some(rest)) = text.cut_text(start) else panic("the picture has {start}")
@@ -63,18 +74,28 @@ fn read_disc(circle: Str) -> Disc {
   }
 }
 
-// Each of the background's paths has runs of tiles, and M3 7h2v1h-2z is a run of two.
+data Rectangle { x: Int, y: Int, width: Int, height: Int }
+
+// Reads a path that's made of rectangles, such as M3 7h2v1h-2z.
+fn rectangles(path: Str) -> List<Rectangle> {
+  between(path, " d='M", "'").split('M').map(outline => {
+    (x, y) = (int_of(between("M{outline}", "M", " ")), int_of(between(outline, " ", "h")))
+    (width, height) = (int_of(between(outline, "h", "v")), int_of(between(outline, "v", "h")))
+    if outline != "{x} {y}h{width}v{height}h-{width}z" { panic("{outline} is a rectangle") }
+    Rectangle { x, y, width, height }
+  })
+}
+
+// Each of the background's paths has runs of tiles, in units of one tile.
 fn read_tiles(background: Str) -> List<Tile> {
   side = int_of(between(background, "(", ")'"))
   var tiles = List<Tile>()
   for path in elements(background, "path") {
     fill = fill_of(path)
-    for run in between(path, " d='M", "'").split('M') {
-      (x, y) = (int_of(between("M{run}", "M", " ")), int_of(between(run, " ", "h")))
-      length = int_of(between(run, "h", "v"))
-      if run != "{x} {y}h{length}v1h-{length}z" { panic("{run} is a row of tiles") }
-      for column in x..x + length {
-        tiles.push(Tile { x: column * side, y: y * side, side, fill })
+    for run in rectangles(path) {
+      if run.height != 1 { panic("{run} is a row of tiles") }
+      for column in run.x..run.x + run.width {
+        tiles.push(Tile { x: column * side, y: run.y * side, side, fill })
       }
     }
   }
@@ -87,7 +108,9 @@ fn marked(svg: Str, color: Str, discs: [Disc]) -> List<Text> {
   path = elements(svg, "path")
       .first_where(rest => between(rest, " ", "/>").contains("stroke='{color}'"))
     else panic("a map has a path for each kind of mark")
-  between(path, " d='", "'").split('M').list()[1..].map(mark => {
+  outline = between(path, " d='", "'")
+  if not svg.contains("<path d='{outline}' stroke='#fff'") { panic("a mark has a white border") }
+  outline.split('M').list()[1..].map(mark => {
     x = int_of(between("M{mark}", "M", " "))
     y = int_of(between(mark.replace("l", "h"), " ", "h"))
     nearest =
@@ -97,17 +120,15 @@ fn marked(svg: Str, color: Str, discs: [Disc]) -> List<Text> {
 }
 
 // Returns the squares that are hatched on top of every disc, without hiding it from the pointer.
-pub fn hatched(svg: Str) -> List<Square> {
+fn hatched(svg: Str) -> List<Square> {
   [.., on_top] = svg.split_text("</circle>").list() else panic("a split has a last part")
   var squares = List<Square>()
   for path in elements(on_top, "path").map(rest => " {between(rest, " ", "/>")}") {
     if not path.contains(" fill='url(#hatch)'") { continue }
     if not path.contains(" pointer-events='none'") { panic("a well can be pointed at") }
-    for outline in between(path, " d='M", "'").split('M') {
-      (x, y) = (int_of(between("M{outline}", "M", " ")), int_of(between(outline, " ", "h")))
-      side = int_of(between(outline, "h", "v"))
-      if outline != "{x} {y}h{side}v{side}h-{side}z" { panic("{outline} is a square") }
-      squares.push(Square { x, y, side })
+    for square in rectangles(path) {
+      if square.width != square.height { panic("{square} is a square") }
+      squares.push(Square { x: square.x, y: square.y, side: square.width })
     }
   }
 
@@ -154,11 +175,14 @@ fn offset(group: Str) -> (Int, Int) {
   (int_of(between("({group}", "(", " ")), int_of(between(group, " ", ")'")))
 }
 
+fn first_text(svg: Str) -> Text { between(between(svg, "<text ", "/text>"), ">", "<") }
+
 fn read_panel(svg: Str) -> Panel {
   discs = elements(svg, "circle").map(read_disc)
   [frame] = elements(svg, "rect") else panic("a map has one frame")
   (left, top) = offset(svg)
   Panel {
+    heading: first_text(svg),
     left,
     top,
     width: number(frame, "width"),
@@ -191,21 +215,30 @@ fn read_legend(svg: Str, top: Int) -> Legend {
   Legend { top, bar, labels: labels.sorted_by(label => label.x) }
 }
 
+fn read_key_entry(svg: Str) -> KeyEntry {
+  (x, y) = offset(svg)
+  KeyEntry {
+    x,
+    y,
+    sample: between(svg, ">", "<text "),
+    hatched: hatched(svg),
+    label: first_text(svg),
+  }
+}
+
 pub fn read(svg: Str) -> Picture {
   if ["fill-opacity", " opacity", "filter", "style"].any(word => svg.contains(word)) {
     panic("a fill is the colour that's seen")
   }
 
-  [top, raw, fitted, corrected, legend, ..] = svg.split_text("<g transform='translate(")
-      .list() else {
-    panic("the picture has three maps and a legend")
-  }
-
+  groups = svg.split_text("<g transform='translate(").list()
+  [top, raw, fitted, corrected, legend, ..] = groups else panic("there are three maps and a legend")
   Picture {
     width: number(top, "width"),
     height: number(top, "height"),
     panels: [read_panel(raw), read_panel(fitted), read_panel(corrected)],
     legend: read_legend(legend, offset(legend).1),
+    key: groups[5..].map(group => read_key_entry(group)),
   }
 }
 

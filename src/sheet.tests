@@ -13,47 +13,30 @@ test "the scale holds all three maps, with the true signal in its middle" {
     == Scale { low: 99, high: 101 }
 }
 
-// Returns the raw, fitted and corrected parts of a picture.
-fn panels_of(svg: Str) -> List<Text> {
-  svg.split_text("<text y='-26'").list()[1..].map(part => copy part)
-}
-
 test "each map shows its own readings, and only the corrected one has crosses" {
   experiment = Experiment { layout: layout_of("12", "A1,A4,C1"), drift: 0, edge_loss: 8, seed: 1 }
   svg = draw(experiment, surveys.run(experiment, 2, 5), 1)
   expect svg.contains(">Plate 1, the worst, has 2 wells beyond the tolerance.<")
 
-  [raw, fitted, corrected] = panels_of(svg) else panic("there are three maps")
-  expect raw.contains(">Raw<") and raw.contains(">B2 100.00%<")
-  expect fitted.contains(">Fitted plane<") and fitted.contains(">B2 92.00%<")
-  expect corrected.contains(">Corrected<") and corrected.contains(">B2 108.00%<")
+  panels = pictures.read(svg).panels
+  expect panels.map(panel => panel.heading) == ["Raw", "Fitted plane", "Corrected"]
+  expect panels.map(panel => panel.discs.first_where(disc => disc.name == "B2")?.reading)
+    == [100, 92, 108]
+  expect ["100.00", "92.00", "108.00"].all(shown => svg.contains(">B2 {shown}%<"))
 
-  cross = "l26 26m"
-  expect [raw.count(cross), fitted.count(cross)] == [0, 0]
-  expect corrected.count(cross) == 4  // Each of the two is drawn over its white border.
-}
-
-// Reads each well's reading and fill back out of a picture.
-fn drawn_wells(svg: Str) -> List<(F64, Int)> {
-  svg.lines().filter(line => line.contains("<circle")).map(line => {
-    (_, some(from_fill)) = line.cut_text("fill='#") else panic("a well has a fill")
-    (before_percent, _) = line.cut('%')
-    (_, some(reading)) = before_percent.cut_last(' ') else panic("a well has a title")
-    (
-      reading.to_float() else panic("a reading is a number"),
-      Int(from_fill[..6].parse_digits(16) else panic("a fill is in hex")),
-    )
-  })
+  expect panels.map(panel => panel.crossed.join(",")) == ["", "", "B2,B3"]
+  expect svg.count("l26 26m") == 4  // Each of the two crosses is drawn over its white border.
 }
 
 test "across the whole picture, no higher reading has a brighter channel" (seed: u64) {
   experiment = Experiment { layout: layout_of("24", "A1,B2,C5"), drift: 12, edge_loss: 6, seed }
-  wells = drawn_wells(draw(experiment, surveys.run(experiment, 1, 5), 1)).sorted_by(well => well.0)
-  expect wells.size == 3 * 24
-  for at in 1..wells.size {
-    for shift in [0, 8, 16] {
-      expect ((wells[at].1 >> shift) & 255) <= ((wells[at - 1].1 >> shift) & 255)
-    }
+  picture = pictures.read(draw(experiment, surveys.run(experiment, 1, 5), 1))
+  discs = picture.panels
+    .flat_map(panel => panel.discs)
+    .sorted_by(disc => disc.reading else panic("every well is in use"))
+  expect discs.size == 3 * 24
+  for at in 1..discs.size {
+    expect pictures.is_no_lighter(discs[at].fill, discs[at - 1].fill)
   }
 }
 
@@ -188,7 +171,10 @@ test "the hatching is diagonal, and plain to see at half size, in every map and 
   expect line.size >= 3 and gap.size >= 3
 
   // Three maps and the key have a square each, with room for several lines.
-  squares = svg.split_text("<g transform='translate(").list()[1..].flat_map(pictures.hatched)
+  picture = pictures.read(svg)
+  squares =
+    picture.panels.flat_map(panel => panel.hatched) + picture.key.flat_map(entry => entry.hatched)
+  expect svg.count("url(#hatch)") == 4
   expect squares.size == 4 and squares.all(square => square.side >= 2 * side)
 }
 
@@ -300,11 +286,10 @@ test "the picture states its verdict, its conditions and what its marks mean" {
   expect svg.contains("fill='{heading.color}'>{heading.verdict}<")
   expect svg.contains(">3x4 plate, 3 controls, drift up to ±0.00%, edge loss 8.00%, seed 7<")
 
-  [.., control, miss] =
-    svg.split_text("<g transform='translate(").list() else panic("there's a key")
-  expect control.contains("stroke='#111'") and control.contains(">control<")
-  expect miss.contains("stroke='#d7191c'")
-    and miss.contains(">residual beyond ±{heading.tolerance}%<")
+  [control, miss] = pictures.read(svg).key else panic("the key has two entries")
+  expect control.sample.contains("stroke='#111'") and control.label == "control"
+  expect miss.sample.contains("stroke='#d7191c'")
+    and miss.label == "residual beyond ±{heading.tolerance}%"
 }
 
 test "the key explains unused wells, when there are some" {
@@ -317,12 +302,12 @@ test "the key explains unused wells, when there are some" {
   expect svg.contains(">Plate 1, the worst, has 1 well beyond the tolerance.<")
   expect svg.count("<title>B2 unused<") == 3
 
-  [.., control, unused, miss] =
-    svg.split_text("<g transform='translate(").list() else panic("there's a key")
-  expect control.starts_with("426 0)") and control.contains(">control<")
-  expect unused.starts_with("536 0)") and unused.contains(">unused<")
-  expect unused.count("fill='#c8c8c8'") == 2 and unused.contains("stroke-dasharray")
-  expect unused.contains("<rect width='20' height='20' ")
-  expect pictures.hatched(unused) == [Square { x: 0, y: 0, side: 20 }]
-  expect miss.starts_with("646 0)") and miss.contains(">residual beyond")
+  key = pictures.read(svg).key
+  expect key.map(entry => (entry.x, entry.y)) == [(426, 0), (536, 0), (646, 0)]
+  expect key.map(entry => entry.label) == ["control", "unused", "residual beyond ±5.00%"]
+
+  unused = key[1]
+  expect unused.sample.count("fill='#c8c8c8'") == 2 and unused.sample.contains("stroke-dasharray")
+  expect unused.sample.contains("<rect width='20' height='20' ")
+  expect unused.hatched == [Square { x: 0, y: 0, side: 20 }]
 }
