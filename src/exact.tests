@@ -1,4 +1,6 @@
-import ./samples { SparseLayout, layout_of, leaving_unused, model_weights }
+import ./samples {
+  SparseLayout, every_set_of_twelve_wells, layout_of, leaving_unused, model_weights,
+}
 
 test "four corners that fit no plane share the error equally, and halves round away from zero" {
   (last, share) = each((4, 1), (1, 0), (2, 1), (-2, -1), (10, 3))
@@ -49,8 +51,7 @@ test "any layout's gain matches a plain search of every well in use" (chosen: Sp
 
 test "the gain is found whichever wells of a 3x4 plate are unused" {
   whole = layout_of("12", each("A1,A2,B1", "B2,B3,C3", "A1,B3,C2,C4"))
-  for chosen in 0..1 << 12 {
-    unused = whole.plate.wells().filter(well => ((chosen >> whole.plate.index_of(well)) & 1) == 1)
+  for unused in every_set_of_twelve_wells() {
     pairs = unused.map(well => (u8(well.row), u8(well.column)))
     expect_gain_of_a_plain_search(leaving_unused(whole, pairs))
   }

@@ -1,4 +1,4 @@
-import ./samples { layout_of }
+import ./samples { every_set_of_twelve_wells, layout_of, twelve_wells }
 
 test "controls in a row, a column or a slanting line are refused" {
   controls = each("C3", "C3,C3,C3", "A1,H12", "A1:A12", "A5:H5", "A1,B2,H8", "H1,F4,D7,B10")
@@ -69,13 +69,11 @@ fn model_in_one_line(wells: [Well]) -> Bool {
 }
 
 test "every set of wells on a 3x4 plate is refused exactly when a line holds it" {
-  plate = Plate { rows: 3, columns: 4 }
-  for chosen in 0..1 << 12 {
-    controls = plate.wells().filter(well => ((chosen >> plate.index_of(well)) & 1) == 1)
+  for controls in every_set_of_twelve_wells() {
     if model_in_one_line(controls) {
-      expect Layout(plate, controls) fails Refusal.in_one_line
+      expect Layout(twelve_wells, controls) fails Refusal.in_one_line
     } else {
-      expect Layout(plate, controls).controls == controls
+      expect Layout(twelve_wells, controls).controls == controls
     }
   }
 }

@@ -1,3 +1,5 @@
+import ./samples { every_set_of_twelve_wells }
+
 expect [0, 25, 26, 31, 701, 702].map(row => row_name(Size(row))).join(" ") == "A Z AA AF ZZ AAA"
 expect well_name(Well { row: 7, column: 11 }) == "H12"
 expect read_well("h012") == Well { row: 7, column: 11 }
@@ -61,9 +63,7 @@ test rewritten {
 }
 
 test "every set of wells on a 3x4 plate reads back, with no block that could be longer" {
-  for chosen in 1..1 << 12 {
-    wells = Plate { rows: 3, columns: 4 }.wells()
-      .filter(well => ((chosen >> (4 * well.row + well.column)) & 1) == 1)
+  for wells in every_set_of_twelve_wells().filter(set => not set.is_empty()) {
     var found = List<Well>()
     for block in read_blocks(write_blocks(wells)) {
       (first, last) = (block.top_left, block.bottom_right)

@@ -16,6 +16,8 @@ pub fn all_read(readings: [Percent?]) -> List<Percent> {
   readings.map(reading => reading else panic("every well has a reading"))
 }
 
+pub fn block_of(well: Well) -> names.Block { names.Block { top_left: well, bottom_right: well } }
+
 type SampleSide = Int where 2 <= it <= 24
 
 // A layout to generate. Each pair is a control's row and column, wrapped to fit the plate.
@@ -50,20 +52,18 @@ pub fn leaving_unused(layout: Layout, pairs: [(u8, u8)]) -> Layout {
   layout.with_unused(samples.map(block_of))
 }
 
-type FewPairs = List<(u8, u8)> where it.size <= 3
+// A layout with unused wells, and with few enough controls for `model_weights`.
+pub data SparseLayout { whole: AnyLayout, unused: List<(u8, u8)> } where whole.more.size <= 3
 
-// A layout with few enough controls for `model_weights`.
-pub data SparseLayout {
-  rows: SampleSide,
-  columns: SampleSide,
-  first: [(u8, u8); 3],
-  more: FewPairs,
-  unused: List<(u8, u8)>,
-}
+pub fn SparseLayout.layout(self) -> Layout { leaving_unused(@whole.layout(), @unused) }
 
-pub fn SparseLayout.layout(self) -> Layout {
-  whole = AnyLayout { rows: @rows, columns: @columns, first: @first, more: @more }.layout()
-  leaving_unused(whole, @unused)
+pub const twelve_wells = Plate { rows: 3, columns: 4 }
+
+// Returns all 4,096 sets of that plate's wells, each of them row by row.
+pub fn every_set_of_twelve_wells() -> List<List<Well>> {
+  List.filled_by(1 << 12, chosen => {
+    twelve_wells.wells().filter(well => ((chosen >> (4 * well.row + well.column)) & 1) == 1)
+  })
 }
 
 // The layout upside down, or from right to left.
@@ -80,8 +80,6 @@ pub fn mirror_images(layout: Layout) -> List<Layout> {
 fn reflect(well: Well, row: Int, column: Int) -> Well {
   Well { row: (well.row - row).abs(), column: (well.column - column).abs() }
 }
-
-fn block_of(well: Well) -> names.Block { names.Block { top_left: well, bottom_right: well } }
 
 fn area(a: Well, b: Well, c: Well) -> Int {
   (b.row - a.row) * (c.column - a.column) - (b.column - a.column) * (c.row - a.row)

@@ -1,5 +1,4 @@
-import ./names { Block }
-import ./samples { AnyLayout, all_read, leaving_unused }
+import ./samples { AnyLayout, all_read, block_of, layout_of, leaving_unused }
 import ./simulation { Experiment, Strength }
 
 // Wells that missed, found on whole plates and with none of the survey's code.
@@ -32,8 +31,7 @@ test "the advice matches a plain search" (
 
 fn passes_without(experiment: Experiment, wells: [Well], tolerance: Strength) -> Bool {
   unused = experiment.layout.unused.keys() + wells
-  layout =
-    experiment.layout.with_unused(unused.map(well => Block { top_left: well, bottom_right: well }))
+  layout = experiment.layout.with_unused(unused.map(block_of))
   surveys.run(Experiment { ..experiment, layout }, 3, tolerance).passed()
 }
 
@@ -45,7 +43,7 @@ test "giving up the listed wells gives a pass, and keeping any one of them gives
   seed: u64,
 ) {
   // Three controls are corrected exactly, so they never miss.
-  layout = leaving_unused(samples.layout_of("24", "A1,B5,D2"), unused)
+  layout = leaving_unused(layout_of("24", "A1,B5,D2"), unused)
   experiment = Experiment { layout, drift, edge_loss, seed }
   match advise(layout, surveys.run(experiment, 3, tolerance)) {
     :nothing_missed => expect passes_without(experiment, [], tolerance)
