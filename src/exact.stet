@@ -101,16 +101,18 @@ pub fn noise_gain(layout: Layout) -> Gain {
 
 // A corner is in use, and isn't between two neighbours in use, in its row or in its column.
 fn is_corner(layout: Layout, well: Well) -> Bool {
-  Well { row, column } = well
-  is_in_use(layout, row, column)
-    and not (is_in_use(layout, row, column - 1) and is_in_use(layout, row, column + 1))
-    and not (is_in_use(layout, row - 1, column) and is_in_use(layout, row + 1, column))
+  layout.is_in_use(well)
+    and not is_flanked(layout, well, down: 0, across: 1)
+    and not is_flanked(layout, well, down: 1, across: 0)
 }
 
-fn is_in_use(layout: Layout, row: Int, column: Int) -> Bool {
-  0 <= row < layout.plate.rows
-    and 0 <= column < layout.plate.columns
-    and not layout.unused.has(Well { row, column })
+// Whether the wells that are this far before and after a well are both in use.
+fn is_flanked(layout: Layout, well: Well, down: Size, across: Size) -> Bool {
+  Well { row, column } = well
+  row >= down
+    and column >= across
+    and layout.is_in_use(Well { row: row - down, column: column - across })
+    and layout.is_in_use(Well { row: row + down, column: column + across })
 }
 
 fn Equations.gain_at(self, well: Well) -> Gain {

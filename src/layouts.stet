@@ -196,6 +196,9 @@ pub fn Layout.with_unused(self, blocks: [Block]) -> Layout {
   Layout { plate: @plate, controls: @controls, unused }
 }
 
+// A well in use is a control or a sample well, and has a reading.
+pub fn Layout.is_in_use(self, well: Well) -> Bool { @plate.has(well) and not @unused.has(well) }
+
 pub fn Layout.uses_an_inner_well(self) -> Bool {
   claim result == any well: Well {
     0 < well.row < @plate.rows - 1
@@ -208,7 +211,7 @@ pub fn Layout.uses_an_inner_well(self) -> Bool {
     if @plate.has(well) { wells[@plate.index_of(well)] == well }
   }
 
-  wells.any(well => not @plate.is_edge(well) and not @unused.has(well))
+  wells.any(well => not @plate.is_edge(well) and @is_in_use(well))
 }
 
 pub proof fn the_rim_is_every_edge_well(plate: Plate, well: Well) {

@@ -96,7 +96,7 @@ pub fn Experiment.simulate(self, number: Int) -> Maps {
   plane = planes.fit(@layout, raw)
   wells = @layout.plate.wells()
   fitted = wells.map(well => plane.at(well))
-  in_use = wells.map(well => not @layout.unused.has(well))
+  in_use = wells.map(well => @layout.is_in_use(well))
   Maps {
     raw: only_in_use(in_use, at => percent.nearest(raw[at])),
     fitted: only_in_use(in_use, at => percent.nearest(fitted[at])),
