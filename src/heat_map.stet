@@ -114,8 +114,8 @@ pub fn miss_marks(wells: [Well], pitch: Int) -> Html {
   mark(crosses.join(""), "#d7191c")
 }
 
-// `misses` are the wells to mark as beyond the tolerance.
-pub fn draw(layout: Layout, readings: [Percent?], scale: Scale, misses: [Well]) -> Html {
+// `missed` has the wells to mark as beyond the tolerance.
+pub fn draw(layout: Layout, readings: [Percent?], scale: Scale, missed: [Well]) -> Html {
   require readings.size == layout.plate.well_count()
 
   plate = layout.plate
@@ -128,6 +128,6 @@ pub fn draw(layout: Layout, readings: [Percent?], scale: Scale, misses: [Well]) 
     <g transform='scale({tile_size})' shape-rendering='crispEdges'>{tiles}</g>
     <g stroke='#fff' stroke-opacity='0.6'>{discs}</g>{hatch(unused, pitch)}
     <rect width='{width(plate)}' height='{height(plate)}' fill='none' stroke='#555'/>
-    {control_marks(layout.controls, pitch)}{miss_marks(misses, pitch)}
+    {control_marks(layout.controls, pitch)}{miss_marks(missed, pitch)}
     """
 }

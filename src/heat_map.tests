@@ -2,8 +2,8 @@ import ./samples { layout_of }
 
 const scale = Scale { low: 90, high: 110 }
 
-fn six_wells(misses: [Well]) -> Text {
-  draw(layout_of("6", "A1,A3,B2"), [90, 100, 100, 100, 100, 110], scale, misses).xml()
+fn six_wells(missed: [Well]) -> Text {
+  draw(layout_of("6", "A1,A3,B2"), [90, 100, 100, 100, 100, 110], scale, missed).xml()
 }
 
 test "each well is drawn in its place, in its reading's colour" {

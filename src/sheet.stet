@@ -27,7 +27,7 @@ fn shared_scale(maps: Maps, ramp: Ramp) -> Scale {
   Scale { low: true_signal - reach, high: true_signal + reach, ramp }
 }
 
-fn misses(plate: Plate, corrected: [Percent?], tolerance: Tolerance) -> List<Well> {
+fn missed_wells(plate: Plate, corrected: [Percent?], tolerance: Tolerance) -> List<Well> {
   plate.wells().filter(well => surveys.is_miss(corrected[plate.index_of(well)], tolerance))
 }
 
@@ -81,7 +81,7 @@ pub fn draw(
   layout = experiment.layout
   maps = experiment.simulate(plate_number)
   scale = shared_scale(maps, ramp)
-  missed = misses(layout.plate, maps.corrected, survey.tolerance)
+  missed = missed_wells(layout.plate, maps.corrected, survey.tolerance)
 
   stride = max(heat_map.width(layout.plate), min_panel_width) + margin
   panels = [

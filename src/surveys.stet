@@ -39,13 +39,25 @@ spec fn every_well_in_use_passes(
   }
 }
 
-pub spec fn is_off(corrected: [Percent?], index: Int, tolerance: Tolerance) -> Bool {
+// A miss is a corrected reading that's beyond the tolerance. The code decides that by `is_miss`.
+// These three say it again for the claims, of a reading that's found by its index, by its well, or
+// as a survey's worst.
+spec fn is_miss_at_index(corrected: [Percent?], index: Int, tolerance: Tolerance) -> Bool {
   corrected.get(index) is some(some(reading))
     and not (100 - tolerance <= reading <= 100 + tolerance)
 }
 
-pub spec fn misses(plate: Plate, corrected: [Percent?], well: Well, tolerance: Tolerance) -> Bool {
-  plate.has(well) and is_off(corrected, well.row * plate.columns + well.column, tolerance)
+pub spec fn is_miss_in_well(
+  plate: Plate,
+  corrected: [Percent?],
+  well: Well,
+  tolerance: Tolerance,
+) -> Bool {
+  plate.has(well) and is_miss_at_index(corrected, well.row * plate.columns + well.column, tolerance)
+}
+
+spec fn worst_is_miss(found: Worst?, tolerance: Tolerance) -> Bool {
+  found is some(worst) and not (-tolerance <= worst.error <= tolerance)
 }
 
 // The worst is at least as far from the true signal as this reading is.
@@ -55,16 +67,12 @@ spec fn is_as_bad(found: Worst?, reading: Percent) -> Bool {
       or 100 + worst.error <= reading <= 100 - worst.error)
 }
 
-spec fn is_beyond(found: Worst?, tolerance: Tolerance) -> Bool {
-  found is some(worst) and not (-tolerance <= worst.error <= tolerance)
-}
-
 spec fn Survey.covers(self, reading: Percent) -> Bool {
   is_as_bad(@worst_edge, reading) or is_as_bad(@worst_inner, reading)
 }
 
 spec fn Survey.shows_a_miss(self) -> Bool {
-  is_beyond(@worst_edge, @tolerance) or is_beyond(@worst_inner, @tolerance)
+  worst_is_miss(@worst_edge, @tolerance) or worst_is_miss(@worst_inner, @tolerance)
 }
 
 pub fn is_miss(corrected: Percent?, tolerance: Tolerance) -> Bool {
@@ -111,7 +119,12 @@ pub fn run(experiment: Experiment, plate_count: PlateCount, tolerance: Tolerance
   claim result.passed() == result.missed.is_empty()
   claim every well: Well {
     result.missed.has(well) == any done in 0..plate_count {
-      misses(experiment.layout.plate, experiment.simulate(done + 1).corrected, well, tolerance)
+      is_miss_in_well(
+        experiment.layout.plate,
+        experiment.simulate(done + 1).corrected,
+        well,
+        tolerance,
+      )
     }
   }
 
@@ -137,7 +150,7 @@ pub fn run(experiment: Experiment, plate_count: PlateCount, tolerance: Tolerance
 
     invariant every at in 0..has_missed.size {
       has_missed[at] == any earlier in 0..done {
-        is_off(experiment.simulate(earlier + 1).corrected, at, tolerance)
+        is_miss_at_index(experiment.simulate(earlier + 1).corrected, at, tolerance)
       }
     }
 
@@ -156,7 +169,7 @@ pub fn run(experiment: Experiment, plate_count: PlateCount, tolerance: Tolerance
       for index, reading in maps.corrected {
         invariant has_missed.size == had_missed.size and every at in 0..has_missed.size {
           has_missed[at]
-            == (had_missed[at] or (at < index and is_off(maps.corrected, at, tolerance)))
+            == (had_missed[at] or (at < index and is_miss_at_index(maps.corrected, at, tolerance)))
         }
 
         if is_miss(reading, tolerance) { has_missed[index] = true }
@@ -164,7 +177,7 @@ pub fn run(experiment: Experiment, plate_count: PlateCount, tolerance: Tolerance
     }
 
     prove every at in 0..has_missed.size {
-      has_missed[at] == (had_missed[at] or is_off(maps.corrected, at, tolerance))
+      has_missed[at] == (had_missed[at] or is_miss_at_index(maps.corrected, at, tolerance))
     }
 
     survey.note_worst(plate, plate_number, maps)

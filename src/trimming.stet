@@ -59,9 +59,14 @@ pub proof fn the_advice_is_enough_and_all_needed(
         second.missed.has(well) == (first.missed.has(well) and not trimmed.unused.has(well))
       } by {
         prove every done in 0..plate_count {
-          surveys.misses(trimmed.plate, retried.simulate(done + 1).corrected, well, tolerance)
+          surveys.is_miss_in_well(
+            trimmed.plate,
+            retried.simulate(done + 1).corrected,
+            well,
+            tolerance,
+          )
             == (not trimmed.unused.has(well)
-              and surveys.misses(
+              and surveys.is_miss_in_well(
                 trimmed.plate,
                 experiment.simulate(done + 1).corrected,
                 well,
@@ -95,9 +100,9 @@ proof fn giving_up_removes_only_its_own_misses(
 
   claim if experiment.simulate(number) returns first {
     if Experiment { ..experiment, layout: trimmed }.simulate(number) returns second {
-      surveys.misses(trimmed.plate, second.corrected, well, tolerance)
+      surveys.is_miss_in_well(trimmed.plate, second.corrected, well, tolerance)
         == (not trimmed.unused.has(well)
-          and surveys.misses(trimmed.plate, first.corrected, well, tolerance))
+          and surveys.is_miss_in_well(trimmed.plate, first.corrected, well, tolerance))
     }
   }
 
