@@ -65,7 +65,7 @@ fn explain(refusal: Refusal, plate: Plate) -> Text {
 }
 
 // The controls have to be accepted before the unused wells are looked at.
-fn read_layout(plate: Plate, controls: Str, unused: [Text]) -> Layout {
+fn read_layout(plate: Plate, controls: [Text], unused: [Text]) -> Layout {
   control_blocks = names.read_blocks(controls) catch e {
     fail Refused { reason: "'{e.part}' isn't a well such as B7, or a block such as A1:H2" }
   }
@@ -109,7 +109,7 @@ fn run(options: Options) -> Outcome {
   }
 
   // Its layout is made of every block in every --controls and --unused, and a refusal is final.
-  claim every names.read_blocks(text) returned _ { text == options.controls.join(",") }
+  claim every names.read_blocks(lists) returned _ { lists == options.controls }
   claim before layouts.from_blocks(_, blocks) {
     last names.read_blocks returned named and blocks == named
   }
@@ -181,7 +181,7 @@ fn run(options: Options) -> Outcome {
     }
   }
 
-  layout = read_layout(options.plate, options.controls.join(","), options.unused)
+  layout = read_layout(options.plate, options.controls, options.unused)
   ramp = read_ramp(options.colours)
   experiment = Experiment {
     layout,

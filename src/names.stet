@@ -49,15 +49,15 @@ fn read_block(text: Str) -> Block? {
 
 pub type Unreadable { pub readonly part: Text }
 
-// Reads wells and blocks that have commas between them.
-pub fn read_blocks(text: Str) -> List<Block> {
-  var blocks = List<Block>()
-  for part in text.split(',') {
-    blocks.push(read_block(part.trim()) else fail Unreadable { part })
-  }
-
-  blocks
+// Each of these lists is an option's value, and has commas between its items.
+fn items_of(lists: [Text]) -> List<Text> {
+  lists.flat_map(list => list.split(',').map(item => copy item))
 }
+
+fn read_item(item: Str) -> Block { read_block(item.trim()) else fail Unreadable { part: item } }
+
+// Reads any number of lists of wells and blocks.
+pub fn read_blocks(lists: [Text]) -> List<Block> { items_of(lists).map(item => read_item(item)) }
 
 // The first and last rows, and the first and last columns.
 pub fn rim(plate: Plate) -> List<Block> {
@@ -71,20 +71,11 @@ pub fn rim(plate: Plate) -> List<Block> {
   ]
 }
 
-// Reads any number of lists like those of `read_blocks`, in which an item may also be `rim`.
+// Like `read_blocks`, but an item may also be `rim`.
 pub fn read_blocks_or_rim(plate: Plate, lists: [Text]) -> List<Block> {
-  var blocks = List<Block>()
-  for list in lists {
-    for part in list.split(',') {
-      if part.trim().equals_no_case_ascii("rim") {
-        blocks.append(rim(plate))
-      } else {
-        blocks.push(read_block(part.trim()) else fail Unreadable { part })
-      }
-    }
-  }
-
-  blocks
+  items_of(lists).flat_map(item => {
+    if item.trim().equals_no_case_ascii("rim") { rim(plate) } else { [read_item(item)] }
+  })
 }
 
 // Writes wells that are given row by row, in a form that `read_blocks` reads. Neighbours in a row

@@ -6,7 +6,7 @@ import ./plates { Plate, Well }
 
 pub fn layout_of(size: Str, controls: Str, unused: Str = "") -> Layout {
   plate = Plate.read(size) else panic("the test names a plate")
-  layout = layouts.from_blocks(plate, names.read_blocks(controls))
+  layout = layouts.from_blocks(plate, names.read_blocks([controls]))
   if unused.is_empty() { return layout }
   layout.with_unused(names.read_blocks_or_rim(plate, [unused]))
 }
