@@ -32,9 +32,9 @@ fn determinant(a: Moments, b: Moments, c: Moments) -> Integer {
 }
 
 // The left side of the normal equations, which depends only on where the controls are.
-data Equations { ones: Moments, rows: Moments, columns: Moments }
+pub type Equations { ones: Moments, rows: Moments, columns: Moments }
 
-fn Equations.new(controls: [Well]) -> Equations {
+pub fn Equations.new(controls: [Well]) -> Equations {
   Equations {
     ones: moments(controls, controls.map(_ => 1)),
     rows: moments(controls, controls.map(well => Int(well.row))),
@@ -42,8 +42,9 @@ fn Equations.new(controls: [Well]) -> Equations {
   }
 }
 
-// This is Cramer's rule.
-fn Equations.solve(self, readings: Moments) -> Plane {
+// Returns the plane for these values at these wells, and 0 at any other control, by Cramer's rule.
+pub fn Equations.solve(self, wells: [Well], values: [Int]) -> Plane {
+  readings = moments(wells, values)
   Plane {
     at_first_well: determinant(readings, @rows, @columns),
     per_row: determinant(@ones, readings, @columns),
@@ -53,9 +54,14 @@ fn Equations.solve(self, readings: Moments) -> Plane {
 }
 
 // Each of the first three is to be divided by `divisor`.
-pub type Plane { at_first_well: Integer, per_row: Integer, per_column: Integer, divisor: Integer }
+pub type Plane {
+  at_first_well: Integer,
+  per_row: Integer,
+  per_column: Integer,
+  pub readonly divisor: Integer,
+}
 
-fn Plane.dividend_at(self, well: Well) -> Integer {
+pub fn Plane.dividend_at(self, well: Well) -> Integer {
   @at_first_well.add(@per_row.mul_int(well.row)).add(@per_column.mul_int(well.column))
 }
 
@@ -73,7 +79,7 @@ pub fn fit(layout: Layout, readings: [Int]) -> Plane {
 
   controls = layout.controls
   values = controls.map(well => readings[layout.plate.index_of(well)])
-  Equations(controls).solve(moments(controls, values))
+  Equations(controls).solve(controls, values)
 }
 
 pub proof fn only_the_controls_are_fitted(layout: Layout, some_readings: [Int], others: [Int]) {
@@ -83,45 +89,4 @@ pub proof fn only_the_controls_are_fitted(layout: Layout, some_readings: [Int], 
   }
 
   claim identical(fit(layout, some_readings), fit(layout, others))
-}
-
-// How many times a fit magnifies noise in the controls' readings.
-pub type Gain = Decimal(1)
-
-// The plane's value at a well is a weighted sum of the controls' readings. This returns the square
-// root of the sum of the squared weights, at the well in use where it's largest, with halves up.
-pub fn noise_gain(layout: Layout) -> Gain {
-  equations = Equations(layout.controls)
-
-  // The gain is convex, so it's never largest between two other wells in use. Skipping those
-  // usually leaves just four corners.
-  corners = layout.plate.wells().filter(well => is_corner(layout, well))
-  corners.map(well => equations.gain_at(well)).max() else panic("the first well in use is a corner")
-}
-
-// A corner is in use, and isn't between two neighbours in use, in its row or in its column.
-fn is_corner(layout: Layout, well: Well) -> Bool {
-  layout.is_in_use(well)
-    and not is_flanked(layout, well, down: 0, across: 1)
-    and not is_flanked(layout, well, down: 1, across: 0)
-}
-
-// Whether the wells that are this far before and after a well are both in use.
-fn is_flanked(layout: Layout, well: Well, down: Size, across: Size) -> Bool {
-  Well { row, column } = well
-  row >= down
-    and column >= across
-    and layout.is_in_use(Well { row: row - down, column: column - across })
-    and layout.is_in_use(Well { row: row + down, column: column + across })
-}
-
-fn Equations.gain_at(self, well: Well) -> Gain {
-  // This plane's value at each control is that control's weight, and its value at the well itself
-  // is the sum of their squares.
-  weights = @solve(moments([well], [1]))
-  squared = weights.dividend_at(well).mul_int(20 * 20).div_rounded(weights.divisor, :down)
-    else panic("controls aren't in one line")
-  twentieths = squared.magnitude.sqrt().to_integer().to_int()
-    else panic("no plane through a layout is that steep")
-  Gain.units((twentieths + 1) / 2)
 }

@@ -1,7 +1,7 @@
 // The verdict and the figures behind it, in words.
-import ./exact { Gain }
 import ./layouts { Layout }
 import ./names
+import ./noise { Gain }
 import ./percent { Percent }
 import ./simulation { Experiment, Strength }
 import ./surveys { Survey, Worst }
@@ -38,7 +38,7 @@ fn worst_line(label: Str, found: Worst?) -> Text {
 const max_quiet_gain: Gain = 3
 
 fn noise_warning(layout: Layout) -> Text {
-  gain = exact.noise_gain(layout)
+  gain = noise.gain(layout)
   if gain <= max_quiet_gain { return "" }
   "Warning: the fit magnifies noise in the controls up to {gain} times, so spread them out\n"
 }
