@@ -1,9 +1,7 @@
-// The least-squares plane in whole numbers, for figures that can be exactly halfway between two
-// that are printed. In floats, the last bits would decide which way those went.
+// Solves the least-squares equations in whole numbers, for planes.stet and noise.stet.
 //
 // The determinants grow as the fifth power of the number of wells, which is too fast for an i128.
 import big { Integer }
-import ./layouts { Layout }
 import ./plates { Well }
 
 // The total of some values at wells, and their totals when each is multiplied by its row or column.
@@ -43,9 +41,9 @@ pub fn Equations.new(controls: [Well]) -> Equations {
 }
 
 // Returns the plane for these values at these wells, and 0 at any other control, by Cramer's rule.
-pub fn Equations.solve(self, wells: [Well], values: [Int]) -> Plane {
+pub fn Equations.solve(self, wells: [Well], values: [Int]) -> Solution {
   readings = moments(wells, values)
-  Plane {
+  Solution {
     at_first_well: determinant(readings, @rows, @columns),
     per_row: determinant(@ones, readings, @columns),
     per_column: determinant(@ones, @rows, readings),
@@ -53,40 +51,22 @@ pub fn Equations.solve(self, wells: [Well], values: [Int]) -> Plane {
   }
 }
 
-// Each of the first three is to be divided by `divisor`.
-pub type Plane {
+// A plane in fractions. Each of the first three is to be divided by `divisor`.
+pub type Solution {
   at_first_well: Integer,
   per_row: Integer,
   per_column: Integer,
   pub readonly divisor: Integer,
 }
 
-pub fn Plane.dividend_at(self, well: Well) -> Integer {
+pub fn Solution.dividend_at(self, well: Well) -> Integer {
   @at_first_well.add(@per_row.mul_int(well.row)).add(@per_column.mul_int(well.column))
 }
 
 // Returns how far a well's reading is above the plane, to the nearest whole number. A half is
 // rounded away from zero.
-pub fn Plane.residual(self, well: Well, reading: Int) -> Int {
+pub fn Solution.residual(self, well: Well, reading: Int) -> Int {
   dividend = @divisor.mul_int(reading).sub(@dividend_at(well))
   rounded = dividend.div_rounded(@divisor, :half_up) else panic("controls aren't in one line")
   rounded.to_int() else panic("no plane through a layout is that steep")
-}
-
-// `readings` has one for each well, in the order of their indexes. Only the controls' are used.
-pub fn fit(layout: Layout, readings: [Int]) -> Plane {
-  require readings.size == layout.plate.well_count()
-
-  controls = layout.controls
-  values = controls.map(well => readings[layout.plate.index_of(well)])
-  Equations(controls).solve(controls, values)
-}
-
-pub proof fn only_the_controls_are_fitted(layout: Layout, some_readings: [Int], others: [Int]) {
-  require some_readings.size == layout.plate.well_count(), others.size == some_readings.size
-  require every well in layout.controls {
-    some_readings[layout.plate.index_of(well)] == others[layout.plate.index_of(well)]
-  }
-
-  claim identical(fit(layout, some_readings), fit(layout, others))
 }

@@ -1,6 +1,9 @@
-// The least-squares plane through a plate's control readings.
+// The least-squares plane through a plate's control readings. `fit` finds it in floats, and
+// `exact_residuals` in whole numbers. `Experiment.simulate` says which a plate gets, and why.
 import math
+import ./exact { Equations }
 import ./layouts { Layout }
+import ./percent { Percent }
 import ./plates { Well }
 
 pub data Plane { at_first_well: F64, per_row: F64, per_column: F64 }
@@ -43,7 +46,24 @@ pub fn fit(layout: Layout, readings: [F64]) -> Plane {
   Plane { at_first_well: mean - per_row * mean_row - per_column * mean_column, per_row, per_column }
 }
 
-// The fit can't flatter a layout by looking at the wells that it's meant to predict.
+// Returns how far each reading is above that plane, to the nearest hundredth with halves away from
+// zero. The readings are rounded to hundredths first, and nothing else is rounded on the way.
+pub fn exact_residuals(layout: Layout, readings: [F64]) -> List<Percent> {
+  require readings.size == layout.plate.well_count()
+
+  controls = layout.controls
+  values = controls.map(well => hundredths(readings[layout.plate.index_of(well)]))
+  solution = Equations(controls).solve(controls, values)
+  wells = layout.plate.wells()
+  List.filled_by(
+    wells.size,
+    at => Percent.units(solution.residual(wells[at], hundredths(readings[at]))),
+  )
+}
+
+fn hundredths(reading: F64) -> Int { percent.nearest(reading).units }
+
+// Neither fit can flatter a layout by looking at the wells that it's meant to predict.
 pub proof fn only_the_controls_are_fitted(layout: Layout, some_readings: [F64], others: [F64]) {
   require some_readings.size == layout.plate.well_count(), others.size == some_readings.size
   require every well in layout.controls {
@@ -51,4 +71,11 @@ pub proof fn only_the_controls_are_fitted(layout: Layout, some_readings: [F64], 
   }
 
   claim identical(fit(layout, some_readings), fit(layout, others))
+  claim if exact_residuals(layout, some_readings) returns these {
+    if exact_residuals(layout, others) returns those {
+      every at in 0..others.size {
+        if identical(some_readings[at], others[at]) { these[at] == those[at] }
+      }
+    }
+  }
 }

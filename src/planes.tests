@@ -70,3 +70,17 @@ test "any layout on any shape of plate fits a tilt in every well" (
   plane = fit(layout, readings)
   for index, well in wells { expect plane.at(well).is_near(readings[index], 1e-8) }
 }
+
+test "exact residuals share the error of four corners equally, with halves away from zero" {
+  (last, share) = each((4, 1), (1, 0), (2, 1), (-2, -1), (10, 3))
+  residuals = exact_residuals(layout_of("2x2", "A1:B2"), [0.0, 0.0, 0.0, F64(last) / 100.0])
+  expect residuals.map(residual => residual.units) == [share, -share, -share, share]
+}
+
+test "exact residuals keep every digit when controls are barely out of line on a large plate" {
+  layout = layout_of("702x702", "A1,ZY700,ZZ701")
+  var readings =
+    layout.plate.wells().map(well => F64(10_000 + 13 * well.row - 7 * well.column) / 100.0)
+  readings[701] = 100.0  // The tilt gives this far corner 701 times 0.07 less.
+  expect exact_residuals(layout, readings)[701] == 49.07
+}

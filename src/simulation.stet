@@ -1,7 +1,6 @@
 // Simulates the readings of one plate, and corrects them with the plane through its controls.
 import random
 import extra/perlin
-import ./exact
 import ./layouts { Layout }
 import ./percent { Percent, true_signal }
 import ./planes
@@ -50,22 +49,6 @@ fn Experiment.readings(self, number: Int) -> List<F64> {
   })
 }
 
-fn Experiment.hundredths_without_drift(self) -> List<Int> {
-  plate = @layout.plate
-  plate.wells().map(well => {
-    if plate.is_edge(well) { true_signal.units - @edge_loss.units } else { true_signal.units }
-  })
-}
-
-// With no drift, every reading is a whole number of hundredths, so a residual can be exactly
-// halfway between two. These are worked out exactly, so that it's rounded away from zero.
-fn Experiment.residuals_without_drift(self) -> List<Percent> {
-  wells = @layout.plate.wells()
-  hundredths = @hundredths_without_drift()
-  plane = exact.fit(@layout, hundredths)
-  List.filled_by(wells.size, at => Percent.units(plane.residual(wells[at], hundredths[at])))
-}
-
 fn only_in_use(in_use: [Bool], reading_at: fn(Int) -> Percent) -> List<Percent?> {
   List.filled_by(in_use.size, at => if in_use[at] { some(reading_at(at)) } else { none })
 }
@@ -101,7 +84,8 @@ pub fn Experiment.simulate(self, number: Int) -> Maps {
     raw: only_in_use(in_use, at => percent.nearest(raw[at])),
     fitted: only_in_use(in_use, at => percent.nearest(fitted[at])),
     corrected: if @drift == 0 {
-      residuals = @residuals_without_drift()
+      // Every reading is a whole number of hundredths, so a residual can be exactly a half.
+      residuals = planes.exact_residuals(@layout, raw)
       only_in_use(in_use, at => residuals[at] + true_signal)
     } else {
       only_in_use(in_use, at => percent.nearest(raw[at] - fitted[at]) + true_signal)
@@ -216,7 +200,6 @@ proof fn edge_loss_reaches_no_inner_well(
     }
   }
 
-  edge_loss_changes_no_exact_inner_residual(experiment, edge_loss)
   where_a_corrected_reading_comes_from(experiment, number, at)
   where_a_corrected_reading_comes_from(other, number, at)
 }
@@ -226,8 +209,10 @@ proof fn where_a_corrected_reading_comes_from(experiment: Experiment, number: In
 
   claim if experiment.simulate(number) returns maps {
     if maps.corrected[at] is some(reading) and experiment.drift == 0 {
-      experiment.residuals_without_drift() returns _
-        and reading == experiment.residuals_without_drift()[at] + true_signal
+      planes.exact_residuals(experiment.layout, experiment.readings(number)) returns _
+        and reading
+          == planes.exact_residuals(experiment.layout, experiment.readings(number))[at]
+            + true_signal
     }
   }
 
@@ -236,31 +221,6 @@ proof fn where_a_corrected_reading_comes_from(experiment: Experiment, number: In
       spec raw = experiment.readings(number)
       spec fitted = planes.fit(experiment.layout, raw).at(experiment.layout.plate.well_at(at))
       reading == percent.nearest(raw[at] - fitted) + true_signal
-    }
-  }
-}
-
-proof fn edge_loss_changes_no_exact_inner_residual(experiment: Experiment, edge_loss: Strength) {
-  spec plate = experiment.layout.plate
-  spec other = Experiment { ..experiment, edge_loss }
-
-  require every well in experiment.layout.controls { not plate.is_edge(well) }
-
-  claim if experiment.residuals_without_drift() returns these {
-    if other.residuals_without_drift() returns those {
-      every at in 0..plate.well_count() {
-        if not plate.is_edge(plate.well_at(at)) { these[at] == those[at] }
-      }
-    }
-  }
-
-  if experiment.hundredths_without_drift() returns these {
-    if other.hundredths_without_drift() returns those {
-      prove every at in 0..plate.well_count() {
-        if not plate.is_edge(plate.well_at(at)) { these[at] == those[at] }
-      }
-
-      exact.only_the_controls_are_fitted(experiment.layout, these, those)
     }
   }
 }

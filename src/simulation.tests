@@ -117,6 +117,18 @@ test "with no drift, every residual is the exact one, rounded with halves away f
   }
 }
 
+// Exact residuals are worked out from the rounded readings, so those have to be exact too.
+test "with no drift, the rim reads exactly 100 less the edge loss, whatever that is" {
+  layout = layout_of("3x3", "A1,A3,C1")
+  for units in 0..=10_000 {
+    edge_loss = Percent.units(units)
+    maps = Experiment { layout, drift: 0, edge_loss, seed: 1 }.simulate(1)
+    expect maps.raw
+      == List.filled_by(9, at => some(if at == 4 { true_signal } else { 100 - edge_loss }))
+    expect maps.corrected[4] == 100 + edge_loss
+  }
+}
+
 test "with no drift, every plate is like the first" (
   chosen: AnyLayout,
   edge_loss: Strength,
