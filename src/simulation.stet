@@ -33,14 +33,9 @@ fn drift_pattern(plate: Plate, seed: u64, number: Int) -> List<F64> {
   plate.wells().map(well => noise.sample(left + F64(well.column), top + F64(well.row)))
 }
 
-fn Experiment.readings(self, number: Int) -> List<F64> {
+// Returns each well's raw reading, when drift follows this pattern and the rim then evaporates.
+fn Experiment.readings_under(self, pattern: [F64]) -> List<F64> {
   plate = @layout.plate
-  pattern = if @drift == 0 {
-    List.filled(plate.well_count(), 0.0)
-  } else {
-    drift_pattern(plate, @seed, number)
-  }
-
   kept_at_edge = 1.0 - percent.to_float(@edge_loss) / 100.0
   wells = plate.wells()
   List.filled_by(pattern.size, index => {
@@ -49,11 +44,52 @@ fn Experiment.readings(self, number: Int) -> List<F64> {
   })
 }
 
+fn Experiment.readings(self, number: Int) -> List<F64> {
+  @readings_under(drift_pattern(@layout.plate, @seed, number))
+}
+
+fn Experiment.flat_readings(self) -> List<F64> {
+  @readings_under(List.filled(@layout.plate.well_count(), 0.0))
+}
+
 fn only_in_use(in_use: [Bool], reading_at: fn(Int) -> Percent) -> List<Percent?> {
   List.filled_by(in_use.size, at => if in_use[at] { some(reading_at(at)) } else { none })
 }
 
+// `residual_at` is given a well's index and its fitted reading, before that's rounded.
+fn maps_of(layout: Layout, raw: [F64], residual_at: fn(Int, F64) -> Percent) -> Maps {
+  plane = planes.fit(layout, raw)
+  wells = layout.plate.wells()
+  fitted = wells.map(well => plane.at(well))
+  in_use = wells.map(well => layout.is_in_use(well))
+  Maps {
+    raw: only_in_use(in_use, at => percent.nearest(raw[at])),
+    fitted: only_in_use(in_use, at => percent.nearest(fitted[at])),
+    corrected: only_in_use(in_use, at => residual_at(at, fitted[at]) + true_signal),
+  }
+}
+
+fn Experiment.plate_with_drift(self, number: Int) -> Maps {
+  raw = @readings(number)
+  maps_of(@layout, raw, (at, fitted) => percent.nearest(raw[at] - fitted))
+}
+
+fn Experiment.plate_without_drift(self) -> Maps {
+  raw = @flat_readings()
+  residuals = planes.exact_residuals(@layout, raw)
+  maps_of(@layout, raw, (at, _) => residuals[at])
+}
+
+fn Experiment.has_drift(self) -> Bool { @drift > 0 }
+
 // Returns the plate with this number, which doesn't depend on how many others are simulated.
+//
+// This is where a plate's arithmetic is chosen:
+// - With drift, it's all in floats. They're fast, and a residual is almost never exactly a half.
+// - With none, every raw reading is a whole number of hundredths, so a residual is often exactly
+//   halfway between two. In floats the last bits would round it, and a layout could pass while its
+//   mirror image failed. So its residuals are exact, though its fitted map is still in floats.
+//   That's slow, but all such plates are alike, so `advance` keeps the first.
 pub fn Experiment.simulate(self, number: Int) -> Maps {
   spec well_count = @layout.plate.rows * @layout.plate.columns
   claim result.raw.size == well_count
@@ -75,25 +111,21 @@ pub fn Experiment.simulate(self, number: Int) -> Maps {
       and (result.corrected[at] is none) == is_unused
   }
 
-  raw = @readings(number)
-  plane = planes.fit(@layout, raw)
-  wells = @layout.plate.wells()
-  fitted = wells.map(well => plane.at(well))
-  in_use = wells.map(well => @layout.is_in_use(well))
-  Maps {
-    raw: only_in_use(in_use, at => percent.nearest(raw[at])),
-    fitted: only_in_use(in_use, at => percent.nearest(fitted[at])),
-    corrected: if @drift == 0 {
-      // Every reading is a whole number of hundredths, so a residual can be exactly a half.
-      residuals = planes.exact_residuals(@layout, raw)
-      only_in_use(in_use, at => residuals[at] + true_signal)
-    } else {
-      only_in_use(in_use, at => percent.nearest(raw[at] - fitted[at]) + true_signal)
-    },
-  }
+  if @has_drift() { @plate_with_drift(number) } else { @plate_without_drift() }
 }
 
-// A survey relies on this to simulate just one of them.
+// Changes `maps` from the plate before this one to the plate with this number.
+pub fn Experiment.advance(self, edit maps: Maps, number: Int) {
+  proved require number > 1
+    and @simulate(number - 1) returns _
+    and identical(maps, @simulate(number - 1))
+
+  claim @simulate(number) returns _ and identical(maps, @simulate(number))
+
+  if @has_drift() { maps = @simulate(number) }
+  proof if not @has_drift() { plates_without_drift_are_alike(self, number - 1, number) }
+}
+
 pub proof fn plates_without_drift_are_alike(experiment: Experiment, number: Int, other: Int) {
   require experiment.drift == 0
 
@@ -110,6 +142,10 @@ pub proof fn controls_never_change_a_reading(experiment: Experiment, layout: Lay
     if Experiment { ..experiment, layout }.readings(number) returns those {
       identical(these, those)
     }
+  }
+
+  claim if experiment.flat_readings() returns these {
+    if Experiment { ..experiment, layout }.flat_readings() returns those { identical(these, those) }
   }
 }
 
@@ -158,69 +194,88 @@ pub proof fn an_unused_rim_hides_the_edge_loss(
           and these.corrected[at] == those.corrected[at]
       } by {
         if not plate.is_edge(plate.well_at(at)) {
-          edge_loss_reaches_no_inner_well(experiment, edge_loss, number, at)
+          edge_loss_reaches_no_inner_well_with_drift(experiment, edge_loss, number, at)
+          edge_loss_reaches_no_inner_well_without_drift(experiment, edge_loss, at)
         }
       }
     }
   }
 }
 
+spec fn agree_at(these: Maps, those: Maps, at: Size) -> Bool {
+  these.raw.get(at) == those.raw.get(at)
+    and these.fitted.get(at) == those.fitted.get(at)
+    and these.corrected.get(at) == those.corrected.get(at)
+}
+
 // Edge loss can only reach an inner well through a control on the rim.
-proof fn edge_loss_reaches_no_inner_well(
+proof fn edge_loss_reaches_no_inner_well_with_drift(
   experiment: Experiment,
   edge_loss: Strength,
   number: Int,
   at: Size,
 ) {
   spec plate = experiment.layout.plate
-  spec other = Experiment { ..experiment, edge_loss }
 
   require every well in experiment.layout.controls { not plate.is_edge(well) }
   require at < plate.well_count(), not plate.is_edge(plate.well_at(at))
 
-  claim if experiment.simulate(number) returns these {
-    if other.simulate(number) returns those {
-      these.raw[at] == those.raw[at]
-        and these.fitted[at] == those.fitted[at]
-        and these.corrected[at] == those.corrected[at]
+  claim if experiment.plate_with_drift(number) returns these {
+    if Experiment { ..experiment, edge_loss }.plate_with_drift(number) returns those {
+      agree_at(these, those, at)
     }
   }
 
   if experiment.readings(number) returns these {
-    if other.readings(number) returns those {
+    if Experiment { ..experiment, edge_loss }.readings(number) returns those {
       prove every index in 0..plate.well_count() {
         if not plate.is_edge(plate.well_at(index)) { identical(these[index], those[index]) }
       }
 
-      prove every well in experiment.layout.controls {
-        identical(these[plate.index_of(well)], those[plate.index_of(well)])
-      }
-
+      the_controls_read_the_same(experiment.layout, these, those)
       planes.only_the_controls_are_fitted(experiment.layout, these, those)
     }
   }
-
-  where_a_corrected_reading_comes_from(experiment, number, at)
-  where_a_corrected_reading_comes_from(other, number, at)
 }
 
-proof fn where_a_corrected_reading_comes_from(experiment: Experiment, number: Int, at: Size) {
-  require at < experiment.layout.plate.well_count()
+proof fn edge_loss_reaches_no_inner_well_without_drift(
+  experiment: Experiment,
+  edge_loss: Strength,
+  at: Size,
+) {
+  spec plate = experiment.layout.plate
 
-  claim if experiment.simulate(number) returns maps {
-    if maps.corrected[at] is some(reading) and experiment.drift == 0 {
-      planes.exact_residuals(experiment.layout, experiment.readings(number)) returns _
-        and reading
-          == planes.exact_residuals(experiment.layout, experiment.readings(number))[at]
-            + true_signal
+  require every well in experiment.layout.controls { not plate.is_edge(well) }
+  require at < plate.well_count(), not plate.is_edge(plate.well_at(at))
+
+  claim if experiment.plate_without_drift() returns these {
+    if Experiment { ..experiment, edge_loss }.plate_without_drift() returns those {
+      agree_at(these, those, at)
     }
   }
 
-  claim if experiment.simulate(number) returns maps {
-    if maps.corrected[at] is some(reading) and experiment.drift != 0 {
-      spec raw = experiment.readings(number)
-      spec fitted = planes.fit(experiment.layout, raw).at(experiment.layout.plate.well_at(at))
-      reading == percent.nearest(raw[at] - fitted) + true_signal
+  if experiment.flat_readings() returns these {
+    if Experiment { ..experiment, edge_loss }.flat_readings() returns those {
+      prove every index in 0..plate.well_count() {
+        if not plate.is_edge(plate.well_at(index)) { identical(these[index], those[index]) }
+      }
+
+      the_controls_read_the_same(experiment.layout, these, those)
+      planes.only_the_controls_are_fitted(experiment.layout, these, those)
     }
+  }
+}
+
+proof fn the_controls_read_the_same(layout: Layout, these: [F64], those: [F64]) {
+  spec plate = layout.plate
+
+  require these.size == plate.well_count(), those.size == these.size
+  require every well in layout.controls { not plate.is_edge(well) }
+  require every at in 0..these.size {
+    if not plate.is_edge(plate.well_at(at)) { identical(these[at], those[at]) }
+  }
+
+  claim every well in layout.controls {
+    identical(these[plate.index_of(well)], those[plate.index_of(well)])
   }
 }

@@ -139,6 +139,15 @@ test "with no drift, every plate is like the first" (
   expect still.simulate(number) == still.simulate(1)
 }
 
+test "advancing gives the next plate, with drift or without" (edge_loss: Strength, seed: u64) {
+  chosen = experiment(corners, Percent.units(each(0, 1, 500)), edge_loss, seed)
+  var maps = chosen.simulate(1)
+  for number in 2..=4 {
+    chosen.advance(edit maps, number)
+    expect maps == chosen.simulate(number)
+  }
+}
+
 test "an unused well has no reading, and changes no other well's" (
   chosen: AnyLayout,
   unused: List<(u8, u8)>,

@@ -134,7 +134,7 @@ pub fn run(experiment: Experiment, plate_count: PlateCount, tolerance: Tolerance
   var maps = experiment.simulate(1)
   for done in 0..plate_count {
     invariant every earlier in 0..done { experiment.simulate(earlier + 1) returns _ }
-    invariant if done == 0 or experiment.drift == 0 { identical(maps, experiment.simulate(1)) }
+    invariant identical(maps, experiment.simulate(max(done, 1)))
     invariant survey.failed_plates >= 0 and has_missed.size == plate.well_count()
     invariant survey.passed() == not has_missed.has(true)
     invariant survey.passed() == not survey.shows_a_miss()
@@ -154,13 +154,8 @@ pub fn run(experiment: Experiment, plate_count: PlateCount, tolerance: Tolerance
       }
     }
 
-    // With no drift every plate is like the first, whose exact residuals are slow to work out.
     plate_number = done + 1
-    if done > 0 and experiment.drift > 0 { maps = experiment.simulate(plate_number) }
-    proof if experiment.drift == 0 {
-      simulation.plates_without_drift_are_alike(experiment, 1, plate_number)
-    }
-
+    if done > 0 { experiment.advance(edit maps, plate_number) }
     prove experiment.simulate(plate_number) returns _
     prove identical(maps, experiment.simulate(plate_number))
     spec had_missed = has_missed
