@@ -4,9 +4,12 @@
 // colour for its value. SVG's gradients can't do that, so the background is made of small tiles.
 import markup
 import shading { mix }
-import ./palette { Color, Scale }
+import ./colors { Color }
+import ./palette
 import ./percent { Percent }
 import ./plates { Plate, Side, Well }
+import ./ramps
+import ./scales { Scale }
 
 // A place along a row or a column: a `share` of the way from one well's centre to the next's.
 // `own` is the one of those whose square it's in.
@@ -56,7 +59,7 @@ fn tile_path(color: Color, outline: Str) -> Html { "<path fill='{color.text()}' 
 // Returns a path for each colour that's used, in units of one tile.
 pub fn draw(plate: Plate, readings: [Percent?], scale: Scale, tiles_per_well: Side) -> List<Html> {
   columns = tile_places(plate.columns, tiles_per_well)
-  var outlines = List.filled_by(palette.darkest + 1, _ => Text()), unused = ""
+  var outlines = List.filled_by(ramps.darkest + 1, _ => Text()), unused = ""
   for y, down in tile_places(plate.rows, tiles_per_well) {
     shades = columns.map(across => {
       reading_at(plate, readings, down, across).map(reading => scale.shade(reading))

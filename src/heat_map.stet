@@ -3,9 +3,10 @@ import markup
 import ./blend
 import ./layouts { Layout }
 import ./names
-import ./palette { Scale }
+import ./palette
 import ./percent { Percent }
 import ./plates { Plate, Well }
+import ./scales { Scale }
 
 // Lengths are in pixels. A plate that has too many wells to fit is drawn larger.
 const usual_length = 384

@@ -4,8 +4,9 @@ import system
 import unix { Stderr }
 import ./layouts { Layout, Refusal }
 import ./names { well_name }
-import ./palette { Ramp, usual_ramp }
+import ./palette { usual_ramp }
 import ./plates { Plate }
+import ./ramps { Ramp }
 import ./report
 import ./scheme
 import ./sheet

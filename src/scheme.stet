@@ -1,5 +1,7 @@
 // A colour scheme as --colours gives it: the scale's two ends, as in fff5eb,7f2704.
-import ./palette { Color, Misfit, Ramp }
+import ./colors { Color }
+import ./ramp_search { Misfit, min_contrast, ramp_between }
+import ./ramps { Ramp }
 
 pub type Unusable { pub readonly reason: Text }
 
@@ -19,7 +21,7 @@ fn explain(misfit: Misfit, low: Color, high: Color) -> Text {
   match misfit {
     :same_color => "both colours are {low}, and they have to differ"
     :gets_lighter => "{high} is lighter than {low}, and a higher reading is never lighter, so put the lighter colour first"
-    :too_close => "{low} and {high} are too close in lightness to blend smoothly, so choose two whose contrast ratio is at least {palette.min_contrast}"
+    :too_close => "{low} and {high} are too close in lightness to blend smoothly, so choose two whose contrast ratio is at least {min_contrast}"
   }
 }
 
@@ -28,5 +30,5 @@ pub fn read(text: Str) -> Ramp {
     else fail Unusable { reason: "there have to be exactly two colours, as in fff5eb,7f2704" }
 
   (low, high) = (read_end(first), read_end(second))
-  Ramp.between(low, high) catch e { fail Unusable { reason: explain(e, low, high) } }
+  ramp_between(low, high) catch e { fail Unusable { reason: explain(e, low, high) } }
 }

@@ -1,6 +1,6 @@
 fn ends(text: Str) -> Text {
   ramp = read(text)
-  "{ramp.color(0)} {ramp.color(palette.darkest)}"
+  "{ramp.color(0)} {ramp.color(ramps.darkest)}"
 }
 
 expect ends("fff5eb,7f2704") == "#fff5eb #7f2704"

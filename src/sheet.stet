@@ -1,10 +1,12 @@
 // The whole picture: the verdict, one plate's three heat maps, and their legend.
 import markup
 import ./heat_map
-import ./palette { Ramp, Scale, usual_ramp }
+import ./palette { usual_ramp }
 import ./percent { Percent, true_signal }
 import ./plates { Plate, Well }
+import ./ramps { Ramp, darkest }
 import ./report
+import ./scales { Scale }
 import ./simulation { Experiment, Maps }
 import ./surveys { Survey, Tolerance }
 
@@ -49,7 +51,7 @@ fn unused_key(left: Int) -> Html {
 }
 
 fn legend(scale: Scale, tolerance: Tolerance, has_unused: Bool) -> Html {
-  swatches: List<Html> = List.filled_by(palette.darkest + 1, shade => {
+  swatches: List<Html> = List.filled_by(darkest + 1, shade => {
     fill = "{scale.ramp.color(shade)}"
     "<rect x='{shade * shade_width}' width='{shade_width}' height='20' fill='{fill}'/>"
   })

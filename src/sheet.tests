@@ -1,6 +1,7 @@
+import ./colors { Color }
 import ./names
-import ./palette { Color }
 import ./pictures { Disc, Fill, Panel, Picture, Square, Tile }
+import ./ramp_search { ramp_between }
 import ./samples { layout_of, leaving_unused }
 import ./simulation { Strength }
 
@@ -69,10 +70,10 @@ fn Drawing.svg(self, ramp: Ramp) -> Text {
 fn Drawing.picture(self, ramp: Ramp = usual_ramp) -> Picture { pictures.read(@svg(ramp)) }
 
 // The usual ramp, and one between two generated colours if either order of them has one.
-fn ramps(ends: (Color, Color)) -> List<Ramp> {
+fn ramps_to_try(ends: (Color, Color)) -> List<Ramp> {
   (a, b) = ends
-  chosen = Ramp.between(a, b) catch _ {
-    Ramp.between(b, a) catch _ { return [usual_ramp] }
+  chosen = ramp_between(a, b) catch _ {
+    ramp_between(b, a) catch _ { return [usual_ramp] }
   }
 
   [usual_ramp, chosen]
@@ -95,7 +96,7 @@ test "every well in use has the colour that the legend gives for its reading" (
   drawing: Drawing,
   ends: (Color, Color),
 ) {
-  picture = drawing.picture(each(ramps(ends)))
+  picture = drawing.picture(each(ramps_to_try(ends)))
   [low, .., high] = picture.legend.labels else panic("both ends of the bar are labelled")
   for panel in picture.panels {
     expect panel.discs.size == drawing.experiment().layout.plate.well_count()
@@ -143,7 +144,7 @@ test "in any colours, the whole square of each unused well is hatched, and nothi
   drawing: Drawing,
   ends: (Color, Color),
 ) {
-  for panel in drawing.picture(each(ramps(ends))).panels {
+  for panel in drawing.picture(each(ramps_to_try(ends))).panels {
     side = panel.width / drawing.experiment().layout.plate.columns
     unused = panel.discs.filter(disc => disc.reading is none)
     expect panel.hatched
@@ -156,7 +157,7 @@ test "the hatching is diagonal, and plain to see at half size, in every map and 
 ) {
   layout = layout_of(each("2x2", "96", "384", "3x120"), "A1,A2,B1", "B2")
   experiment = Experiment { layout, drift: 5, edge_loss: 2, seed: 1 }
-  svg = draw(experiment, surveys.run(experiment, 1, 5), 1, each(ramps(ends)))
+  svg = draw(experiment, surveys.run(experiment, 1, 5), 1, each(ramps_to_try(ends)))
   pictures.Hatching { ink, is_inked } = pictures.read_hatching(svg)
   expect ink.all(channel => channel <= 0x40)  // That's a contrast of over 6 on the grey.
 
@@ -207,7 +208,7 @@ test "the background has the legend's colour for the reading between the wells" 
   drawing: Drawing,
   ends: (Color, Color),
 ) {
-  picture = drawing.picture(each(ramps(ends)))
+  picture = drawing.picture(each(ramps_to_try(ends)))
   for panel in picture.panels {
     for tile in panel.tiles {
       if well_under(panel, tile).reading is none { continue }
@@ -226,7 +227,7 @@ test "another ramp replaces each shade with its own, and changes nothing else" (
   drawing: Drawing,
   ends: (Color, Color),
 ) {
-  [_, ramp] = ramps(ends) else return
+  [_, ramp] = ramps_to_try(ends) else return
   replacements = Map.of_pairs(List.filled_by(128, shade => {
     ("{usual_ramp.color(shade)}'", "{ramp.color(shade)}'")
   }))
