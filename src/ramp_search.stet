@@ -10,7 +10,11 @@ pub const min_contrast = 1.1
 const max_nudge = 8
 
 // Why no ramp can run between two colours.
-pub type Misfit = same_color | gets_lighter | too_close
+pub type Misfit =
+  | same_color
+  | gets_lighter
+  | too_close    // Their contrast is below `min_contrast`.
+  | too_striped  // Some shade would have to be moved by more than `max_nudge`.
 
 // Returns a ramp that blends from exactly `low` to exactly `high`, and never gets lighter.
 pub fn ramp_between(low: Color, high: Color) -> Ramp {
@@ -18,6 +22,7 @@ pub fn ramp_between(low: Color, high: Color) -> Ramp {
   claim (fails Misfit.same_color) == (low == high)
   claim (fails Misfit.gets_lighter) == (high.luminance() > low.luminance())
   claim if contrast(low, high) < 1.1 { fails }
+  claim if fails Misfit.too_close { contrast(low, high) < 1.1 }
 
   if low == high { fail Misfit.same_color }
   if high.luminance() > low.luminance() { fail Misfit.gets_lighter }
@@ -27,7 +32,8 @@ pub fn ramp_between(low: Color, high: Color) -> Ramp {
     if ramp_within(low, high, reach) is some(ramp) { return ramp }
   }
 
-  fail Misfit.too_close
+  // No pair with enough contrast is known to get this far, but that isn't proved.
+  fail Misfit.too_striped
 }
 
 // Returns none if the shades can't stay within `reach` of the blend without getting lighter.

@@ -21,7 +21,9 @@ fn explain(misfit: Misfit, low: Color, high: Color) -> Text {
   match misfit {
     :same_color => "both colours are {low}, and they have to differ"
     :gets_lighter => "{high} is lighter than {low}, and a higher reading is never lighter, so put the lighter colour first"
-    :too_close => "{low} and {high} are too close in lightness to blend smoothly, so choose two whose contrast ratio is at least {min_contrast}"
+
+    // More contrast is the cure for both.
+    :too_close | :too_striped => "{low} and {high} are too close in lightness to blend smoothly, so choose two whose contrast ratio is at least {min_contrast}"
   }
 }
 

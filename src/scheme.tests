@@ -50,3 +50,10 @@ test "the first item that isn't six hex digits is refused" {
 expect reason("08306B,#08306b") == "both colours are #08306b, and they have to differ"
 expect reason("7f2704,fff5eb").starts_with("#fff5eb is lighter than #7f2704, ")
 expect reason("ff0000,009400").starts_with("#ff0000 and #009400 are too close in lightness ")
+
+test "a pair that would be striped is refused in the same words as one that's too close" (
+  low: Color,
+  high: Color,
+) {
+  expect explain(:too_striped, low, high) == explain(:too_close, low, high)
+}
