@@ -1,6 +1,8 @@
+import ./palette { usual_ramp }
 import ./samples { all_read }
 
 const square = Plate { rows: 2, columns: 2 }
+const scale = Scale { low: 90, high: 110, ramp: usual_ramp }
 
 fn blended(readings: [Percent?], tiles_per_well: Side) -> List<List<Percent?>> {
   places = tile_places(2, tiles_per_well)
@@ -33,7 +35,7 @@ test "a well with no reading has an empty square, and no part in its neighbours'
 }
 
 test "the squares of wells with no reading are grey" {
-  paths = draw(square, [90, none, none, none], Scale { low: 90, high: 110 }, 1)
+  paths = draw(square, [90, none, none, none], scale, 1)
   expect Html.join(paths).text().lines() == [
     "<path fill='#fffbd6' d='M0 0h1v1h-1z'/>",
     "<path fill='#c8c8c8' d='M1 0h1v1h-1zM0 1h2v1h-2z'/>",
@@ -41,7 +43,7 @@ test "the squares of wells with no reading are grey" {
 }
 
 test "tiles of one shade are joined into runs" {
-  paths = draw(square, [90, 90, 110, 90], Scale { low: 90, high: 110 }, 1)
+  paths = draw(square, [90, 90, 110, 90], scale, 1)
   expect Html.join(paths).text().lines() == [
     "<path fill='#fffbd6' d='M0 0h2v1h-2zM1 1h1v1h-1z'/>",
     "<path fill='#0d1745' d='M0 1h1v1h-1z'/>",

@@ -1,6 +1,7 @@
+import ./palette { usual_ramp }
 import ./samples { layout_of }
 
-const scale = Scale { low: 90, high: 110 }
+const scale = Scale { low: 90, high: 110, ramp: usual_ramp }
 
 fn six_wells(missed: [Well]) -> Text {
   draw(layout_of("6", "A1,A3,B2"), [90, 100, 100, 100, 100, 110], scale, missed).xml()

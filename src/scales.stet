@@ -1,11 +1,10 @@
 // Which shade of a ramp each reading gets.
 import ./colors { Color }
-import ./palette { usual_ramp }
 import ./percent { Percent }
 import ./ramps { Ramp, Shade, darkest }
 
 // `low` and `high` are the readings that get the ramp's lightest and darkest colour.
-pub data Scale { low: Percent, high: Percent, ramp: Ramp = usual_ramp } where low < high
+pub data Scale { low: Percent, high: Percent, ramp: Ramp } where low < high
 
 pub fn Scale.shade(self, reading: Percent) -> Shade {
   claim if reading <= @low { result == 0 }

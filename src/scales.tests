@@ -1,6 +1,7 @@
 import ./colors { model_luminance }
+import ./palette { usual_ramp }
 
-const scale = Scale { low: 90, high: 110 }
+const scale = Scale { low: 90, high: 110, ramp: usual_ramp }
 
 expect "{scale.color(90)}" == "#fffbd6"
 expect "{scale.color(110)}" == "#0d1745"
@@ -14,6 +15,6 @@ test "a scale uses every shade" {
 data Span { low: Percent, high: Percent } where low < high
 
 test "a higher reading is never lighter" (span: Span, a: Percent, b: Percent) {
-  any_scale = Scale { low: span.low, high: span.high }
+  any_scale = Scale { low: span.low, high: span.high, ramp: usual_ramp }
   expect model_luminance(any_scale.color(max(a, b))) <= model_luminance(any_scale.color(min(a, b)))
 }

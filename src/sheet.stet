@@ -1,7 +1,6 @@
 // The whole picture: the verdict, one plate's three heat maps, and their legend.
 import markup
 import ./heat_map
-import ./palette { usual_ramp }
 import ./percent { Percent, true_signal }
 import ./plates { Plate, Well }
 import ./ramps { Ramp, darkest }
@@ -74,12 +73,8 @@ fn legend(scale: Scale, tolerance: Tolerance, has_unused: Bool) -> Html {
 }
 
 // Returns an SVG file that shows the plate with this number.
-pub fn draw(
-  experiment: Experiment,
-  survey: Survey,
-  plate_number: Int,
-  ramp: Ramp = usual_ramp,
-) -> Text uses nothing {
+pub fn draw(experiment: Experiment, survey: Survey, plate_number: Int, ramp: Ramp) -> Text
+    uses nothing {
   layout = experiment.layout
   maps = experiment.simulate(plate_number)
   scale = shared_scale(maps, ramp)

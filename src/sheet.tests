@@ -1,5 +1,6 @@
 import ./colors { Color }
 import ./names
+import ./palette { usual_ramp }
 import ./pictures { Disc, Fill, Panel, Picture, Square, Tile }
 import ./ramp_search { ramp_between }
 import ./samples { layout_of, leaving_unused }
@@ -7,16 +8,16 @@ import ./simulation { Strength }
 
 test "the scale holds all three maps, with the true signal in its middle" {
   expect shared_scale(Maps { raw: [93], fitted: [101], corrected: [104] }, usual_ramp)
-    == Scale { low: 93, high: 107 }
+    == Scale { low: 93, high: 107, ramp: usual_ramp }
   expect shared_scale(Maps { raw: [99], fitted: [112], corrected: [87] }, usual_ramp)
-    == Scale { low: 87, high: 113 }
+    == Scale { low: 87, high: 113, ramp: usual_ramp }
   expect shared_scale(Maps { raw: [100], fitted: [100], corrected: [100] }, usual_ramp)
-    == Scale { low: 99, high: 101 }
+    == Scale { low: 99, high: 101, ramp: usual_ramp }
 }
 
 test "each map shows its own readings, and only the corrected one has crosses" {
   experiment = Experiment { layout: layout_of("12", "A1,A4,C1"), drift: 0, edge_loss: 8, seed: 1 }
-  svg = draw(experiment, surveys.run(experiment, 2, 5), 1)
+  svg = draw(experiment, surveys.run(experiment, 2, 5), 1, usual_ramp)
   expect svg.contains(">Plate 1, the worst, has 2 wells beyond the tolerance.<")
 
   panels = pictures.read(svg).panels
@@ -31,7 +32,7 @@ test "each map shows its own readings, and only the corrected one has crosses" {
 
 test "across the whole picture, no higher reading has a brighter channel" (seed: u64) {
   experiment = Experiment { layout: layout_of("24", "A1,B2,C5"), drift: 12, edge_loss: 6, seed }
-  picture = pictures.read(draw(experiment, surveys.run(experiment, 1, 5), 1))
+  picture = pictures.read(draw(experiment, surveys.run(experiment, 1, 5), 1, usual_ramp))
   discs = picture.panels
     .flat_map(panel => panel.discs)
     .sorted_by(disc => disc.reading else panic("every well is in use"))
@@ -243,7 +244,7 @@ test "another ramp replaces each shade with its own, and changes nothing else" (
 test "the plate that's asked for is drawn, with its own misses" (drawing: Drawing) {
   experiment = drawing.experiment()
   number = each(1..=3)
-  svg = draw(experiment, surveys.run(experiment, 3, drawing.tolerance), number)
+  svg = draw(experiment, surveys.run(experiment, 3, drawing.tolerance), number, usual_ramp)
   [raw, fitted, corrected] = pictures.read(svg).panels else panic("there are three maps")
   expect Maps { raw: raw.readings(), fitted: fitted.readings(), corrected: corrected.readings() }
     == experiment.simulate(number)
@@ -282,7 +283,7 @@ table Heading | tolerance: Strength | color: Str | verdict: Str {
 test "the picture states its verdict, its conditions and what its marks mean" {
   heading = each(Heading.all)
   experiment = Experiment { layout: layout_of("12", "A1,A4,C1"), drift: 0, edge_loss: 8, seed: 7 }
-  svg = draw(experiment, surveys.run(experiment, 2, heading.tolerance), 1)
+  svg = draw(experiment, surveys.run(experiment, 2, heading.tolerance), 1, usual_ramp)
   expect svg.contains("<title>{heading.verdict}<")
   expect svg.contains("fill='{heading.color}'>{heading.verdict}<")
   expect svg.contains(">3x4 plate, 3 controls, drift up to ±0.00%, edge loss 8.00%, seed 7<")
@@ -295,10 +296,10 @@ test "the picture states its verdict, its conditions and what its marks mean" {
 
 test "the key explains unused wells, when there are some" {
   whole = Experiment { layout: layout_of("12", "A1,A4,C1"), drift: 0, edge_loss: 8, seed: 7 }
-  expect not draw(whole, surveys.run(whole, 1, 5), 1).contains("unused")
+  expect not draw(whole, surveys.run(whole, 1, 5), 1, usual_ramp).contains("unused")
 
   experiment = Experiment { ..whole, layout: layout_of("12", "A1,A4,C1", "B2") }
-  svg = draw(experiment, surveys.run(experiment, 1, 5), 1)
+  svg = draw(experiment, surveys.run(experiment, 1, 5), 1, usual_ramp)
   expect svg.contains(">3x4 plate, 3 controls, 1 unused, drift")
   expect svg.contains(">Plate 1, the worst, has 1 well beyond the tolerance.<")
   expect svg.count("<title>B2 unused<") == 3
