@@ -15,7 +15,11 @@ const maps_top = 140
 const min_panel_width = 280  // This leaves room for the headings of a narrow plate.
 const legend_height = 96
 const shade_width = 2
-const legend_mark_pitch = 20
+const bar_width = (darkest + 1) * shade_width
+const key_left = bar_width + 170  // This leaves room for the words after the bar.
+const key_entry_width = 110
+const key_sample_pitch = 20
+const key_label_left = key_sample_pitch + 6
 
 // The three maps share one scale, so that they can be compared. The true signal is in its middle,
 // and it reaches at least 1% each way, so that a flat plate looks flat.
@@ -41,35 +45,45 @@ fn panel(left: Int, heading: Str, map: Html) -> Html {
     """
 }
 
-fn unused_key(left: Int) -> Html {
-  """
-    <g transform='translate({left} 0)'>{heat_map.unused_sample(legend_mark_pitch)}
-    <text x='26' y='15'>unused</text></g>
-
-    """
-}
-
-fn legend(scale: Scale, tolerance: Tolerance, has_unused: Bool) -> Html {
+fn color_bar(scale: Scale) -> Html {
   swatches: List<Html> = List.filled_by(darkest + 1, shade => {
     fill = "{scale.ramp.color(shade)}"
     "<rect x='{shade * shade_width}' width='{shade_width}' height='20' fill='{fill}'/>"
   })
 
-  bar = swatches.size * shade_width
-  sample = [Well { row: 0, column: 0 }]
-  unused: Html = if has_unused { unused_key(bar + 280) } else { "" }
-  miss_left = bar + if has_unused { 390 } else { 280 }
   """
     <g shape-rendering='crispEdges'>{swatches}</g>
     <text y='36'>{scale.low.text()}%</text>
-    <text x='{bar / 2}' y='36' text-anchor='middle'>100%</text>
-    <text x='{bar}' y='36' text-anchor='end'>{scale.high.text()}%</text>
-    <text x='{bar + 10}' y='15'>of the true signal</text>
-    <g transform='translate({bar + 170} 0)'>{heat_map.control_marks(sample, legend_mark_pitch)}
-    <text x='26' y='15'>control</text></g>
-    {unused}<g transform='translate({miss_left} 0)'>{heat_map.miss_marks(sample, legend_mark_pitch)}
-    <text x='26' y='15'>residual beyond ±{tolerance.text()}%</text></g>
+    <text x='{bar_width / 2}' y='36' text-anchor='middle'>100%</text>
+    <text x='{bar_width}' y='36' text-anchor='end'>{scale.high.text()}%</text>
+    <text x='{bar_width + 10}' y='15'>of the true signal</text>
     """
+}
+
+// Adds an entry to the right of the others, on a new line of the SVG.
+fn add_to_key(edit key: List<Html>, sample: Html, label: Str) {
+  left = key_left + key.size * key_entry_width
+  key.push("""
+
+    <g transform='translate({left} 0)'>{sample}
+    <text x='{key_label_left}' y='15'>{label}</text></g>
+    """)
+}
+
+fn legend(scale: Scale, tolerance: Tolerance, has_unused: Bool) -> Html {
+  one_well = [Well { row: 0, column: 0 }]
+  var key = List<Html>()
+  add_to_key(edit key, heat_map.control_marks(one_well, key_sample_pitch), "control")
+  if has_unused {
+    add_to_key(edit key, heat_map.unused_sample(key_sample_pitch), "unused")
+  }
+
+  add_to_key(
+    edit key,
+    heat_map.miss_marks(one_well, key_sample_pitch),
+    "residual beyond ±{tolerance}%",
+  )
+  "{color_bar(scale)}{key}"
 }
 
 // Returns an SVG file that shows the plate with this number.
