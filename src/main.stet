@@ -11,7 +11,7 @@ import ./report
 import ./scheme
 import ./sheet
 import ./simulation { Experiment, Strength }
-import ./surveys { PlateCount, Tolerance }
+import ./surveys { PlateCount, Survey, Tolerance }
 
 // Checks whether a microplate's control wells can correct drift and edge evaporation.
 // Percentages are of the true signal, with up to two decimal places.
@@ -65,8 +65,37 @@ fn explain(refusal: Refusal, plate: Plate) -> Text {
   }
 }
 
-// The controls have to be accepted before the unused wells are looked at.
 fn read_layout(plate: Plate, controls: [Text], unused: [Text]) -> Layout {
+  // It's made of every block in every list. The controls are accepted before the unused wells are
+  // looked at.
+  claim before names.read_blocks(lists) { lists == controls }
+  claim before layouts.from_blocks(_, blocks) {
+    last names.read_blocks returned named and blocks == named
+  }
+
+  claim before names.read_blocks_or_rim(rim_of, lists) {
+    layouts.from_blocks returned _ and rim_of == plate and lists == unused
+  }
+
+  claim before Layout.with_unused(accepted, blocks) {
+    last layouts.from_blocks returned made
+      and accepted == made
+      and last names.read_blocks_or_rim returned named
+      and blocks == named
+  }
+
+  claim if succeeds {
+    last Layout.with_unused returned made and result == made and result.plate == plate
+  }
+
+  // A refusal is final.
+  claim if succeeds {
+    names.read_blocks never failed _
+      and layouts.from_blocks never failed _
+      and names.read_blocks_or_rim never failed _
+      and Layout.with_unused never failed _
+  }
+
   control_blocks = names.read_blocks(controls) catch e {
     fail Refused { reason: "'{e.part}' isn't a well such as B7, or a block such as A1:H2" }
   }
@@ -83,6 +112,15 @@ fn read_layout(plate: Plate, controls: [Text], unused: [Text]) -> Layout {
 }
 
 fn read_ramp(colours: Str?) -> Ramp {
+  claim before scheme.read(given) { colours == given }
+  claim if succeeds {
+    if colours is none {
+      result == usual_ramp
+    } else {
+      last scheme.read returned chosen and result == chosen
+    }
+  }
+
   text = colours else return usual_ramp
   scheme.read(text) catch e { fail Refused { reason: "--colours: {e.reason}" } }
 }
@@ -98,78 +136,24 @@ fn write_both(svg: Str, out: Path?, summary: Str) {
   }
 }
 
-fn run(options: Options) -> Outcome {
-  // The survey is the one that was asked for, and it alone decides the outcome.
-  claim before surveys.run(asked, plate_count, tolerance) {
-    asked.layout.plate == options.plate
-      and asked.drift == options.drift
-      and asked.edge_loss == options.edge
-      and asked.seed == options.seed
-      and plate_count == options.plates
-      and tolerance == options.tolerance
-  }
+// These make the claims of `write_results` cover every report and picture.
+claim never uses report.summary except [write_results]
+claim never uses sheet.draw except [write_results]
 
-  // Its layout is made of every block in every --controls and --unused, and a refusal is final.
-  claim every names.read_blocks(lists) returned _ { lists == options.controls }
-  claim before layouts.from_blocks(_, blocks) {
-    last names.read_blocks returned named and blocks == named
-  }
-
-  claim before names.read_blocks_or_rim(plate, lists) {
-    layouts.from_blocks returned _ and plate == options.plate and lists == options.unused
-  }
-
-  claim before Layout.with_unused(accepted, _) {
-    last layouts.from_blocks returned made and accepted == made
-  }
-
-  claim before Layout.with_unused(_, blocks) {
-    last names.read_blocks_or_rim returned named and blocks == named
-  }
-
-  claim before surveys.run(asked, _, _) {
-    last Layout.with_unused returned made and asked.layout == made
-  }
-
-  claim if succeeds {
-    names.read_blocks never failed _
-      and layouts.from_blocks never failed _
-      and names.read_blocks_or_rim never failed _
-      and Layout.with_unused never failed _
-  }
-
-  claim if succeeds {
-    last surveys.run returned judged
-      and result == if judged.passed() { Outcome.passed } else { Outcome.failed }
-  }
-
-  // The report and the picture are of that survey, and the picture is of the plate asked for.
+fn write_results(options: Options, experiment: Experiment, survey: Survey, ramp: Ramp) {
+  // The report and the picture are of this survey, and the picture is of the plate asked for.
   claim before report.summary(described, reported, with_trim) {
-    last surveys.run(asked, _, _) returned judged
-      and described == asked
-      and reported == judged
-      and with_trim == options.trim
+    described == experiment and reported == survey and with_trim == options.trim
   }
 
-  claim before sheet.draw(drawn, reported, number, _) {
-    last surveys.run(asked, _, _) returned judged
-      and drawn == asked
-      and reported == judged
-      and number == (options.show else judged.worst().plate_number)
+  claim before sheet.draw(drawn, reported, number, shades) {
+    drawn == experiment
+      and reported == survey
+      and shades == ramp
+      and number == (options.show else survey.worst().plate_number)
   }
 
-  // The picture has the colours that were asked for, and they're accepted before any simulation.
-  claim before scheme.read(text) { options.colours == text }
-  claim before surveys.run(_, _, _) { options.colours is none or scheme.read returned _ }
-  claim before sheet.draw(_, _, _, ramp) {
-    if options.colours is none {
-      ramp == usual_ramp
-    } else {
-      last scheme.read returned chosen and ramp == chosen
-    }
-  }
-
-  // There's no verdict until the report has been written, and the picture if one was asked for.
+  // It only succeeds once the report has been written, and the picture if one was asked for.
   claim if succeeds {
     any report.summary returned text {
       io.write_stdout(text) returned _ or Stderr.write(text) returned :done
@@ -182,6 +166,48 @@ fn run(options: Options) -> Outcome {
     }
   }
 
+  summary = report.summary(experiment, survey, options.trim)
+  if options.out is some(file) {
+    svg = sheet.draw(experiment, survey, options.show else survey.worst().plate_number, ramp)
+    write_both(svg, file.path(), summary)
+  } else {
+    io.write_stdout(summary)
+  }
+}
+
+fn run(options: Options) -> Outcome {
+  // The survey is the one that was asked for, and any refusal comes before it.
+  claim before surveys.run(asked, plate_count, tolerance) {
+    last read_layout(options.plate, options.controls, options.unused) returned made
+      and asked == Experiment {
+        layout: made,
+        drift: options.drift,
+        edge_loss: options.edge,
+        seed: options.seed,
+      }
+      and plate_count == options.plates
+      and tolerance == options.tolerance
+      and read_ramp(options.colours) returned _
+  }
+
+  // What's written is that survey, in the colours that were asked for.
+  claim before write_results(given, described, reported, shades) {
+    identical(given, options)
+      and last surveys.run(asked, _, _) returned judged
+      and described == asked
+      and reported == judged
+      and last read_ramp(options.colours) returned chosen
+      and shades == chosen
+  }
+
+  // It alone decides the outcome, and there's none until it has been written.
+  claim if succeeds {
+    write_results returned _
+      and read_layout never failed _
+      and last surveys.run returned judged
+      and result == if judged.passed() { Outcome.passed } else { Outcome.failed }
+  }
+
   layout = read_layout(options.plate, options.controls, options.unused)
   ramp = read_ramp(options.colours)
   experiment = Experiment {
@@ -192,14 +218,7 @@ fn run(options: Options) -> Outcome {
   }
 
   survey = surveys.run(experiment, options.plates, options.tolerance)
-  summary = report.summary(experiment, survey, options.trim)
-  if options.out is some(file) {
-    svg = sheet.draw(experiment, survey, options.show else survey.worst().plate_number, ramp)
-    write_both(svg, file.path(), summary)
-  } else {
-    io.write_stdout(summary)
-  }
-
+  write_results(options, experiment, survey, ramp)
   if survey.passed() { :passed } else { :failed }
 }
 
