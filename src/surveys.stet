@@ -156,7 +156,6 @@ pub fn run(experiment: Experiment, plate_count: PlateCount, tolerance: Tolerance
 
     plate_number = done + 1
     if done > 0 { experiment.advance(edit maps, plate_number) }
-    prove experiment.simulate(plate_number) returns _
     prove identical(maps, experiment.simulate(plate_number))
     spec had_missed = has_missed
     if maps.corrected.any(reading => is_miss(reading, tolerance)) {
@@ -169,10 +168,6 @@ pub fn run(experiment: Experiment, plate_count: PlateCount, tolerance: Tolerance
 
         if is_miss(reading, tolerance) { has_missed[index] = true }
       }
-    }
-
-    prove every at in 0..has_missed.size {
-      has_missed[at] == (had_missed[at] or is_miss_at_index(maps.corrected, at, tolerance))
     }
 
     survey.note_worst(plate, plate_number, maps)

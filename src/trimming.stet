@@ -106,10 +106,7 @@ proof fn giving_up_removes_only_its_own_misses(
     }
   }
 
-  if trimmed.plate.has(well) {
-    prove trimmed.plate.well_at(trimmed.plate.index_of(well)) == well
-    if not trimmed.unused.has(well) {
-      simulation.unused_wells_change_no_other_reading(experiment, trimmed, number, well)
-    }
+  if trimmed.plate.has(well) and not trimmed.unused.has(well) {
+    simulation.unused_wells_change_no_other_reading(experiment, trimmed, number, well)
   }
 }
