@@ -196,8 +196,13 @@ pub fn Layout.with_unused(self, blocks: [Block]) -> Layout {
   Layout { plate: @plate, controls: @controls, unused }
 }
 
-// A well in use is a control or a sample well, and has a reading.
-pub fn Layout.is_in_use(self, well: Well) -> Bool { @plate.has(well) and not @unused.has(well) }
+// A well in use is a control or a sample well, and has a reading. This is asked of every well of
+// every plate, so it's inline.
+pub inline fn Layout.is_in_use(self, well: Well) -> Bool {
+  require @plate.has(well)
+
+  not @unused.has(well)
+}
 
 pub fn Layout.uses_an_inner_well(self) -> Bool {
   claim result == any well: Well {

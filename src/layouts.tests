@@ -40,9 +40,9 @@ test "the rim is every edge well, and may be named with others" {
     == "A1 A2 A3 A4 A5 B1 B5 C1 C4 C5 D1 D2 D3 D4 D5"
 }
 
-test "a well is in use when it's on the plate and not unused" {
+test "a plate's wells are in use unless they're named as unused" {
   layout = layout_of("6", "A1,A2,B1", "A3")
-  in_use = Plate { rows: 3, columns: 4 }.wells().filter(well => layout.is_in_use(well))
+  in_use = layout.plate.wells().filter(well => layout.is_in_use(well))
   expect names.write_blocks(in_use) == "A1:A2,B1:B3"
 }
 

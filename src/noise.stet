@@ -26,11 +26,11 @@ fn is_corner(layout: Layout, well: Well) -> Bool {
     and not is_flanked(layout, well, down: 1, across: 0)
 }
 
-// Whether the wells that are this far before and after a well are both in use.
+// Whether the wells that are this far before and after a well are both on the plate, and in use.
 fn is_flanked(layout: Layout, well: Well, down: Size, across: Size) -> Bool {
   Well { row, column } = well
-  row >= down
-    and column >= across
+  down <= row < layout.plate.rows - down
+    and across <= column < layout.plate.columns - across
     and layout.is_in_use(Well { row: row - down, column: column - across })
     and layout.is_in_use(Well { row: row + down, column: column + across })
 }

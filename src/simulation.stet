@@ -52,12 +52,12 @@ fn Experiment.flat_readings(self) -> List<F64> {
   @readings_under(List.filled(@layout.plate.well_count(), 0.0))
 }
 
-fn only_in_use(in_use: [Bool], reading_at: fn(Int) -> Percent) -> List<Percent?> {
+inline fn only_in_use(in_use: [Bool], reading_at: fn(Int) -> Percent) -> List<Percent?> {
   List.filled_by(in_use.size, at => if in_use[at] { some(reading_at(at)) } else { none })
 }
 
 // `residual_at` is given a well's index and its fitted reading, before that's rounded.
-fn maps_of(layout: Layout, raw: [F64], residual_at: fn(Int, F64) -> Percent) -> Maps {
+inline fn maps_of(layout: Layout, raw: [F64], residual_at: fn(Int, F64) -> Percent) -> Maps {
   plane = planes.fit(layout, raw)
   wells = layout.plate.wells()
   fitted = wells.map(well => plane.at(well))
