@@ -111,6 +111,14 @@ pub fn Experiment.simulate(self, number: Int) -> Maps {
       and (result.corrected[at] is none) == is_unused
   }
 
+  // This gives the first of those claims from the second, without a long search.
+  prove every well: Well {
+    if @layout.plate.has(well) {
+      spec at = well.row * @layout.plate.columns + well.column
+      at == @layout.plate.index_of(well) and at < well_count and @layout.plate.well_at(at) == well
+    }
+  }
+
   if @has_drift() { @plate_with_drift(number) } else { @plate_without_drift() }
 }
 
@@ -168,6 +176,9 @@ pub proof fn unused_wells_change_no_other_reading(
         and these.fitted[at] == those.fitted[at]
         and these.corrected[at] == those.corrected[at]
     }
+  } by {
+    // Each kind of plate is quick to prove on its own.
+    cases experiment.has_drift()
   }
 }
 
